@@ -1,0 +1,22 @@
+# Notes
+
+## Open questions
+- **Who is neglected, and what is a first turn?** Here it's a group with no receipt for 30 days, or
+  none ever. Its turn is one note, and whoever has waited longest goes first.
+- **Is a note in time if it arrives before its first useful day?** Here it is, since the next visit
+  may be too late. So a note for a later season competes for space with one for today.
+- **Does the topic limit who can use a note?** Here it doesn't. It's a label to show and search by.
+- **Should a forgotten trip close by itself?** Here it doesn't. It holds its notes until its officer
+  or a coordinator closes it.
+- **What is a receipt?** Here it's the officer's word that a group got a note. Groups sign nothing.
+
+## Rules that must always hold
+1. My load never takes more than the free space that I declared.
+2. I carry a note once, however many villages it's for.
+3. A group is only assigned a note that it understands, and that reaches it by its last useful day.
+4. Neglected groups get their turn before any space goes to the rest. Then the notes that the most
+   groups can use per byte go first, and no usable note stays behind while there's room for it.
+5. A group isn't assigned a note that it already has, or that an open trip is bringing it.
+6. Only a receipt makes a note delivered, and a receipt is never lost. Without one, the note can be
+   sent to that group again once the trip closes.
+7. Only I or a coordinator can hand in receipts for my trip, or close it.
