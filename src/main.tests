@@ -1,0 +1,22 @@
+// These tests find every route by themselves. If one can't make a request work, send that route
+// one in `set_up`.
+import server/access_test { Customer }
+import server/request_search
+import server/scenarios
+import ./scenes { add_village, coordinator, with_server }
+
+fn set_up(name: Str) -> Customer {
+  (grace, spare) = (coordinator(), coordinator())
+  _ = add_village(grace, "{name} village")
+  Customer { people: [grace], leavers: [(spare, spare.new_request("POST", "/logout", ""))] }
+}
+
+// The officers all work together, so nothing is kept apart between them.
+test "each route refuses those who may not use it" with scenarios {
+  set_time_limit(5m)
+  access_test.run(with_server, set_up, [:shared("/*")])
+}
+
+test "no sequence of requests breaks a rule" (seed: request_search.Seed) with scenarios {
+  request_search.run(with_server, seed, set_up)
+}

@@ -1,0 +1,29 @@
+// Steps that the scenario tests share. They run the real server on a simulated network, disk and
+// clock, which starts on 2027-03-01 at noon in Uganda.
+import json
+import server/scenarios { Reply, TestClient, anonymous, as_user }
+import ./main
+
+pub fn with_server(scene: fn()) {
+  scenarios.run(
+    main.main,
+    settings: ["COORDINATOR_NAME=grace", "COORDINATOR_PASSWORD=grace password"],
+    scene,
+  )
+}
+
+pub fn log_in(name: Str) -> TestClient {
+  as_user(name)
+    .with_login(anonymous().post("/login", "name={name}&password={name}+password", :form))
+}
+
+pub fn coordinator() -> TestClient { log_in("grace") }
+
+pub fn created_id(reply: Reply) -> Text {
+  expect reply.status() == 201
+  reply.text_at("id")
+}
+
+pub fn add_village(client: TestClient, name: Str) -> Text {
+  created_id(client.post("/villages", json.object().put("name", name).finish()))
+}

@@ -1,0 +1,49 @@
+// Checks the built server on real sockets and files.
+import exec
+import json { Json }
+import settings
+import unix
+import web
+
+data Login is Json { name: Text, password: Text }
+data Session is Json { token: Text }
+data Created is Json { id: Text }
+data Listed is Json { items: List<Created> }
+
+// Starts the server, and waits until it says that it's ready.
+fn start() -> exec.Child {
+  program = settings.program("PROGRAM") else panic("PROGRAM isn't set")
+  options = exec.Start {
+    settings: [
+      exec.EnvVar { name: "COORDINATOR_NAME", value: "grace" },
+      exec.EnvVar { name: "COORDINATOR_PASSWORD", value: "a long password" },
+    ],
+    output: :pipe,
+    error: :inherit,
+    overrides: exec.any_environment(),
+  }
+
+  :started(server) = exec.start(program, options) else panic("the server didn't start")
+  if Exec.stream(server, :output)?.next() is none { panic("the server didn't start") }
+  server
+}
+
+fn main() {
+  url = settings.url("URL") else panic("URL isn't set")
+  var api = web.Client { site: web.site(url) }, server = start()
+  login = Login { name: "grace", password: "a long password" }
+  token = api.post_json<Session>("/login", json.encode(login)).token
+  api.auth = web.bearer_from_secret(copy token, url)
+  village = api.post_json<Created>("/villages", `{"name":"Kasana"}`)
+
+  // The village is really on the disk.
+  _ = exec.stop(server, :kill, 0s)
+  server = start()
+  if api.get_json<Listed>("/villages").items != [village] { panic("the village is lost") }
+
+  // On Windows, :term is a kill.
+  stopped = exec.stop(server, :term, 10s)
+  if stopped is not :exited(0) and Process.system() is not :windows {
+    panic("the server didn't stop cleanly")
+  }
+}
