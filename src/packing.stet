@@ -1,0 +1,73 @@
+// Chooses the notes that go on one phone. This module knows nothing of the store or of HTTP.
+import time { Date }
+
+pub const max_note_bytes = 50_000_000
+
+pub type NoteSize = Int where 1 <= it <= max_note_bytes
+
+// A note that could be carried. `recorded_by` is the id of the group that made it, if that's known.
+pub data Candidate {
+  id: Text,
+  bytes: NoteSize,
+  language: Text,
+  useful_until: Date,
+  recorded_by: Text? = none,
+}
+
+// A group on the route. `covered` has the notes that it has received, or that an open trip is
+// bringing it.
+pub data Recipient { id: Text, languages: List<Text>, arrival: Date, covered: Set<Text> = Set() }
+
+pub fn Recipient.can_use(self, note: Candidate) -> Bool {
+  @arrival <= note.useful_until
+    and @languages.has(note.language)
+    and note.recorded_by != @id
+    and not @covered.has(note.id)
+}
+
+// What's on a phone. `notes` has each note's size by its id, in the order that they were chosen.
+pub type Load {
+  pub readonly space: Size,
+  pub readonly used: Size = 0,
+  pub readonly notes: Map<Text, NoteSize> = Map(),
+}
+
+pub fn Load.new(space: Size) -> Load { Load { space } }
+
+fn Load.has_room_for(self, note: Candidate) -> Bool { note.bytes <= @space - @used }
+
+// Adds the note, unless it's already there or doesn't fit.
+fn Load.offer(edit self, note: Candidate) {
+  if @notes.has(note.id) or not @has_room_for(note) { return }
+  @notes[note.id] = note.bytes
+  @used += note.bytes
+}
+
+// Returns the ids of the loaded notes that are to be handed to this group.
+pub fn Load.notes_for(self, group: Recipient, notes: [Candidate]) -> List<Text> {
+  notes.filter_map(note => if @notes.has(note.id) and group.can_use(note) { note.id } else { none })
+}
+
+data Demand { note: Candidate, groups: Size }
+
+// More groups per byte go first, which is compared exactly, by cross-multiplying. A tie goes to the
+// note that expires sooner.
+fn Demand.outranks(self, other: Demand) -> Bool {
+  (ours, theirs) = (i128(@groups) * other.note.bytes, i128(other.groups) * @note.bytes)
+  ours > theirs or (ours == theirs and @note.useful_until < other.note.useful_until)
+}
+
+// Returns the notes that some group can use, best first. Those that tie keep their order.
+fn rank(notes: [Candidate], groups: [Recipient]) -> List<Candidate> {
+  var demands = notes
+    .map(note => Demand { note, groups: groups.count(group => group.can_use(note)) })
+    .filter(demand => demand.groups > 0)
+  demands.sort_with((a, b) => a.outranks(b))
+  demands.map(demand => demand.note)
+}
+
+pub fn pack(notes: [Candidate], groups: [Recipient], space: Size) -> Load {
+  var load = Load(space)
+  for note in rank(notes, groups) { load.offer(note) }
+  load
+}
