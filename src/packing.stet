@@ -2,6 +2,7 @@
 import time { Date }
 
 pub const max_note_bytes = 50_000_000
+const neglected_after_days = 30
 
 pub type NoteSize = Int where 1 <= it <= max_note_bytes
 
@@ -16,7 +17,18 @@ pub data Candidate {
 
 // A group on the route. `covered` has the notes that it has received, or that an open trip is
 // bringing it.
-pub data Recipient { id: Text, languages: List<Text>, arrival: Date, covered: Set<Text> = Set() }
+pub data Recipient {
+  id: Text,
+  languages: List<Text>,
+  arrival: Date,
+  covered: Set<Text> = Set(),
+  last_served: Date? = none,
+}
+
+pub fn is_neglected(last_served: Date?, today: Date) -> Bool {
+  served = last_served else return true
+  time.days_between(served, today) >= neglected_after_days
+}
 
 pub fn Recipient.can_use(self, note: Candidate) -> Bool {
   @arrival <= note.useful_until
@@ -66,8 +78,26 @@ fn rank(notes: [Candidate], groups: [Recipient]) -> List<Candidate> {
   demands.map(demand => demand.note)
 }
 
-pub fn pack(notes: [Candidate], groups: [Recipient], space: Size) -> Load {
+// Returns the neglected groups: those never served, and then the longest wait first. Those that tie
+// keep their order.
+fn queue_of_neglected(groups: [Recipient], today: Date) -> List<Recipient> {
+  groups
+    .filter(group => is_neglected(group.last_served, today))
+    .sorted_by(group => group.last_served?.day_number() else Int.min_value())
+}
+
+// Loads the best note that the group can use and that fits, unless the load already has one for it.
+fn Load.give_turn(edit self, group: Recipient, ranked: [Candidate]) {
+  if ranked.any(note => @notes.has(note.id) and group.can_use(note)) { return }
+  if ranked.first_where(note => @has_room_for(note) and group.can_use(note)) is some(best) {
+    @offer(best)
+  }
+}
+
+pub fn pack(notes: [Candidate], groups: [Recipient], space: Size, today: Date) -> Load {
+  ranked = rank(notes, groups)
   var load = Load(space)
-  for note in rank(notes, groups) { load.offer(note) }
+  for group in queue_of_neglected(groups, today) { load.give_turn(group, ranked) }
+  for note in ranked { load.offer(note) }
   load
 }

@@ -9,11 +9,11 @@ fn new_note(id: Str, bytes: NoteSize, language: Str = "lug", until: Int = 30) ->
 }
 
 fn new_group(id: Str, language: Str = "lug", arrival: Int = 1) -> Recipient {
-  Recipient { id, languages: [language], arrival: in_days(arrival) }
+  Recipient { id, languages: [language], arrival: in_days(arrival), last_served: today }
 }
 
 fn packed(notes: [Candidate], groups: [Recipient], space: Size) -> List<Text> {
-  pack(notes, groups, space).notes.keys()
+  pack(notes, groups, space, today).notes.keys()
 }
 
 test "a load can fill the phone exactly, but not go a byte over" {
@@ -26,7 +26,7 @@ test "a load can fill the phone exactly, but not go a byte over" {
 
 test "a note for several groups takes its space once, and goes to them all" {
   (notes, groups) = ([new_note("a", 5)], [new_group("g"), new_group("h")])
-  load = pack(notes, groups, 100)
+  load = pack(notes, groups, 100, today)
   expect load.used == 5
   expect groups.all(group => load.notes_for(group, notes) == ["a"])
 }
@@ -59,6 +59,104 @@ test "a note goes only to groups that understand it, get it in time and lack it"
     Recipient { ..new_group("has it"), covered: Set.of(["a"]) },
   ]
   expect packed([note], unable, 10).is_empty()
-  load = pack([note], [new_group("g")], 10)
+  load = pack([note], [new_group("g")], 10, today)
   expect unable.all(group => load.notes_for(group, [note]).is_empty())
+}
+
+fn Recipient.served(self, days_ago: Int?) -> Recipient {
+  Recipient { ..self, last_served: days_ago.map(days => in_days(-days)) }
+}
+
+test "a group gets a first turn from its thirtieth day of waiting" {
+  notes = [new_note("cheap", 1), new_note("costly", 10, "ach")]
+  (other, acholi) = (new_group("g"), new_group("h", "ach"))
+  expect packed(notes, [other, acholi.served(29)], 10) == ["cheap"]
+  expect packed(notes, [other, acholi.served(30)], 10) == ["costly"]
+  expect packed(notes, [other, acholi.served(none)], 10) == ["costly"]
+}
+
+test "the longest wait goes first, and a group that was never served goes before all" {
+  notes = [new_note("a", 1), new_note("b", 2, "ach"), new_note("c", 3, "teo")]
+  groups = [
+    new_group("g").served(40),
+    new_group("h", "teo").served(none),
+    new_group("i", "ach").served(400),
+  ]
+  expect packed(notes, groups, 6) == ["c", "b", "a"]
+}
+
+test "a turn is one note, and groups that can share one do" {
+  notes = [new_note("a", 1), new_note("b", 1), new_note("c", 5, "ach")]
+  groups = [new_group("g").served(90), new_group("h").served(80), new_group("i", "ach").served(70)]
+  expect packed(notes, groups, 6) == ["a", "c"]
+}
+
+// The generated values are few and small, so that languages, dates and scores often coincide.
+type Speech = lug | ach | teo
+type Day = Int where 0 <= it <= 3
+type Wait = Int where 28 <= it <= 32
+type SmallSize = Int where 1 <= it <= 6
+type SmallSpace = Int where 0 <= it <= 20
+data SampleNote { bytes: SmallSize, speech: Speech, until: Day }
+data SampleGroup { speaks: List<Speech>, arrival: Day, waited: Wait?, has: List<Day> }
+
+fn SampleGroup.wants(self, notes: [SampleNote], at: Int) -> Bool {
+  @speaks.has(notes[at].speech) and notes[at].until >= @arrival and @has.all(had => had != at)
+}
+
+// Scans for the best note that's still left and fits. 60 is a multiple of every size.
+fn model_best(
+  notes: [SampleNote],
+  groups: [SampleGroup],
+  space: Int,
+  chosen: [Int],
+  among: [SampleGroup],
+) -> Int? {
+  room = space - chosen.sum(at => Int(notes[at].bytes))
+  List
+    .filled_by(notes.size, at => Int(at))
+    .filter(at => not chosen.has(at) and notes[at].bytes <= room)
+    .filter(at => among.any(group => group.wants(notes, at)))
+    .min_by(
+      at => (
+        -groups.count(group => group.wants(notes, at)) * 60 / notes[at].bytes,
+        notes[at].until,
+        at,
+      )
+    )
+}
+
+// A slow packer, written from the rules' words. It returns positions in `notes`.
+fn model(notes: [SampleNote], groups: [SampleGroup], space: Int) -> List<Int> {
+  var chosen = List<Int>()
+  waits: List<Wait?> = [none, 32, 31, 30]
+  for waited in waits {
+    for group in groups {
+      if group.waited != waited or chosen.any(at => group.wants(notes, at)) { continue }
+      if model_best(notes, groups, space, chosen, [group]) is some(at) { chosen.push(at) }
+    }
+  }
+
+  while model_best(notes, groups, space, chosen, groups) is some(at) { chosen.push(at) }
+  chosen
+}
+
+test "packing matches a slow model" (
+  notes: List<SampleNote>,
+  groups: List<SampleGroup>,
+  space: SmallSpace,
+) {
+  candidates = List.filled_by(notes.size, at => {
+    new_note("{at}", notes[at].bytes, notes[at].speech.name, notes[at].until)
+  })
+
+  recipients = groups.map(group => Recipient {
+    id: "g",
+    languages: group.speaks.map(speech => "{speech.name}"),
+    arrival: in_days(group.arrival),
+    covered: Set.of(group.has.map(at => "{at}")),
+    last_served: group.waited.map(days => in_days(-days)),
+  })
+
+  expect packed(candidates, recipients, space) == model(notes, groups, space).map(at => "{at}")
 }
