@@ -3,12 +3,19 @@
 import server/access_test { Customer }
 import server/request_search
 import server/scenarios
-import ./scenes { add_village, coordinator, with_server }
+import ./scenes { add_village, coordinator, log_in, new_officer, with_server }
 
 fn set_up(name: Str) -> Customer {
-  (grace, spare) = (coordinator(), coordinator())
+  grace = coordinator()
+  (officer, spare) = (new_officer(grace, name), log_in(name))
   _ = add_village(grace, "{name} village")
-  Customer { people: [grace], leavers: [(spare, spare.new_request("POST", "/logout", ""))] }
+
+  Customer {
+    people: [officer],
+    staff: [grace],
+    staff_only: ["POST PUT /officers/*", "POST /villages"],
+    leavers: [(spare, spare.new_request("POST", "/logout", ""))],
+  }
 }
 
 // The officers all work together, so nothing is kept apart between them.

@@ -27,3 +27,14 @@ pub fn created_id(reply: Reply) -> Text {
 pub fn add_village(client: TestClient, name: Str) -> Text {
   created_id(client.post("/villages", json.object().put("name", name).finish()))
 }
+
+// Returns the new account's id.
+pub fn add_officer(client: TestClient, name: Str) -> Text {
+  body = json.object().put("name", name).put("password", "{name} password").finish()
+  created_id(client.post("/officers", body))
+}
+
+pub fn new_officer(client: TestClient, name: Str) -> TestClient {
+  _ = add_officer(client, name)
+  log_in(name)
+}
