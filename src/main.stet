@@ -11,12 +11,14 @@ import server/members
 import server/saved_state
 import ./access
 import ./accounts
+import ./groups
 import ./state { database }
 import ./villages
 
 fn add_routes(edit router: http.Router<Text>) {
   accounts.add_routes(edit router)
   villages.add_routes(edit router)
+  groups.add_routes(edit router)
   router.health("/healthz", () => true)
 }
 

@@ -3,17 +3,18 @@
 import server/access_test { Customer }
 import server/request_search
 import server/scenarios
-import ./scenes { add_village, coordinator, log_in, new_officer, with_server }
+import ./scenes { add_group, add_village, coordinator, log_in, new_officer, with_server }
 
 fn set_up(name: Str) -> Customer {
   grace = coordinator()
   (officer, spare) = (new_officer(grace, name), log_in(name))
-  _ = add_village(grace, "{name} village")
+  village = add_village(grace, "{name} village")
+  _ = add_group(grace, village, ["lug"])
 
   Customer {
     people: [officer],
     staff: [grace],
-    staff_only: ["POST PUT /officers/*", "POST /villages"],
+    staff_only: ["POST PUT /officers/*", "POST /villages", "POST PATCH /groups/*"],
     leavers: [(spare, spare.new_request("POST", "/logout", ""))],
   }
 }

@@ -38,3 +38,8 @@ pub fn new_officer(client: TestClient, name: Str) -> TestClient {
   _ = add_officer(client, name)
   log_in(name)
 }
+
+pub fn add_group(client: TestClient, village: Str, languages: List<Text>) -> Text {
+  body = json.object().put("name", "Beekeepers").put("village", village).put("languages", languages)
+  created_id(client.post("/groups", body.finish()))
+}
