@@ -20,3 +20,9 @@
 6. Only a receipt makes a note delivered, and a receipt is never lost. Without one, the note can be
    sent to that group again once the trip closes.
 7. Only I or a coordinator can hand in receipts for my trip, or close it.
+
+## Other rules
+- Village names are unique, whatever their case, so add the district to tell two apart.
+- An upload is refused if it's empty, or if its last useful day has passed. The audio isn't decoded.
+- A note's label can't be edited. To correct it, or to reuse a recording next season, withdraw the
+  note and upload it again. It then counts as a new note, which no group has yet.

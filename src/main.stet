@@ -4,6 +4,7 @@
 import cores
 import settings
 import system
+import server/attachments
 import server/auth
 import server/config
 import server/http
@@ -12,13 +13,17 @@ import server/saved_state
 import ./access
 import ./accounts
 import ./groups
+import ./notes
 import ./state { database }
 import ./villages
+
+const max_audio_per_officer = 20_000_000_000
 
 fn add_routes(edit router: http.Router<Text>) {
   accounts.add_routes(edit router)
   villages.add_routes(edit router)
   groups.add_routes(edit router)
+  notes.add_routes(edit router)
   router.health("/healthz", () => true)
 }
 
@@ -40,7 +45,8 @@ fn main() {
 
   // Check the settings first, since opening the data may upgrade it, and that can't be undone.
   http_config.validate(host)
-  with saved_state.Store = database.open() {
+  files = attachments.Options { max_bytes_per_owner: max_audio_per_officer }
+  with saved_state.Store = database.open(saved_state.Options { files }) {
     members.add_admin_from_env(
       "COORDINATOR_NAME",
       "COORDINATOR_PASSWORD",

@@ -3,13 +3,14 @@
 import server/access_test { Customer }
 import server/request_search
 import server/scenarios
-import ./scenes { add_group, add_village, coordinator, log_in, new_officer, with_server }
+import ./scenes { add_group, add_note, add_village, coordinator, log_in, new_officer, with_server }
 
 fn set_up(name: Str) -> Customer {
   grace = coordinator()
   (officer, spare) = (new_officer(grace, name), log_in(name))
   village = add_village(grace, "{name} village")
   _ = add_group(grace, village, ["lug"])
+  _ = add_note(officer, "{name} advice")
 
   Customer {
     people: [officer],

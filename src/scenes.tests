@@ -43,3 +43,16 @@ pub fn add_group(client: TestClient, village: Str, languages: List<Text>) -> Tex
   body = json.object().put("name", "Beekeepers").put("village", village).put("languages", languages)
   created_id(client.post("/groups", body.finish()))
 }
+
+pub fn upload_path(language: Str = "lug", until: Str = "2027-12-31") -> Text {
+  "/notes?language={language}&topic=harvest&useful_from=2027-02-01&useful_until={until}"
+}
+
+pub fn add_note(
+  client: TestClient,
+  audio: Str,
+  language: Str = "lug",
+  until: Str = "2027-12-31",
+) -> Text {
+  created_id(client.call_with_bytes("POST", upload_path(language, until), audio))
+}

@@ -1,8 +1,11 @@
 // The stored data, and the rules that every change to it has to pass.
 import json { Json }
+import time { Date }
 import unicode
+import server/attachments
 import server/saved_state { Tx }
 import server/store
+import ./packing { NoteSize }
 
 pub type Name = Text
   where it.size <= 200 and not unicode.trim(it).is_empty(),
@@ -37,9 +40,40 @@ pub GroupIndexes is store.Indexes<Text, Group> {
   }
 }
 
+// What an officer says about a note. `recorded_by` is a group's id.
+pub data Label {
+  language: Language,
+  topic: Name,
+  useful_from: Date,
+  useful_until: Date,
+  recorded_by: Text? = none,
+}
+
+pub Label is Json { writes_null = true }
+
+// A note that was withdrawn has no audio.
+pub data Note {
+  label: Label,
+  bytes: NoteSize,
+  media_type: Text,
+  uploaded_by: Text,
+  audio: attachments.File?,
+}
+
+pub data NoteIndexes { sha256: store.Index<Text>, offered_until: store.Index<Date> }
+
+pub NoteIndexes is store.Indexes<Text, Note> {
+  fn add_keys(edit self, _id: Text, note: Note) {
+    audio = note.audio else return
+    @sha256.add_unique(audio.sha256)  // Otherwise a phone could carry one recording twice.
+    @offered_until.add(note.label.useful_until)
+  }
+}
+
 pub type State {
   pub villages: store.Table<Text, Village, store.InMemory, VillageIndexes> = store.Table(),
   pub groups: store.Table<Text, Group, store.InMemory, GroupIndexes> = store.Table(),
+  pub notes: store.Table<Text, Note, store.InMemory, NoteIndexes> = store.Table(),
 }
 
 pub State is store.Tables
@@ -48,10 +82,11 @@ pub const database = saved_state.Database<State>.new()
 
 pub State is saved_state.Stored {
   keeps_members = true
+  keeps_files = true
 
   fn rules(before: State, after: State, edit tx: Tx) {
     // A new table won't compile until it's listed here.
-    State { villages, groups } = after
+    State { villages, groups, notes } = after
 
     tx.guard_rule(
       "a village is never removed",
@@ -64,5 +99,12 @@ pub State is saved_state.Stored {
         (_, _, row) => row is some(group) and villages.has(group.profile.village),
       ),
     )
+
+    // Open trips were planned by these.
+    labels_are_fixed = notes.all_changes(before.notes, (_, was, now) => {
+      was is none or (now?.label == was?.label and now?.bytes == was?.bytes)
+    })
+
+    tx.guard_rule("a note is never removed, and keeps its label and size", labels_are_fixed)
   }
 }

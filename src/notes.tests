@@ -1,0 +1,77 @@
+import tasks
+import server/scenarios { power_loss, start }
+import ./scenes { add_note, coordinator, created_id, new_officer, upload_path, with_server }
+
+with scenarios
+
+test "a note's audio survives a power loss, byte for byte" {
+  with_server(() => {
+    grace = coordinator()
+    audio: List<u8> = [0, 255, 128, 10]
+    sender = grace.with_header("content-type", "audio/amr")
+    id = created_id(sender.call_with_bytes("POST", upload_path(), audio))
+    power_loss()
+    start([])
+
+    reply = grace.get("/notes/{id}/audio")
+    expect reply.bytes() == audio and reply.header("content-type") == "audio/amr"
+    expect grace.get("/notes/{id}").int_at("bytes") == 4
+  })
+}
+
+test "an upload needs audio and a sound label" {
+  with_server(() => {
+    grace = coordinator()
+    bad_paths = [
+      upload_path(language: "Luganda"),
+      upload_path(until: "2027-02-28"),
+      upload_path(until: "2027-04-31"),
+      upload_path().replace("2027-02-01", "2028-01-01"),
+      "{upload_path()}&recorded_by=nobody",
+    ]
+    for path in bad_paths {
+      expect grace.call_with_bytes("POST", path, "buzz").status() == 400
+    }
+
+    expect grace.call_with_bytes("POST", upload_path(), "").status() == 400
+    expect grace.get("/notes").int_at("items.size") == 0
+  })
+}
+
+test "a recording that two officers upload at once becomes one note" {
+  with_server(() => {
+    officers = [coordinator(), new_officer(coordinator(), "okello")]
+    replies = simulate(only: [], () => {
+      tasks.map_index(2, i => officers[i].call_with_bytes("POST", upload_path(), "buzz"))
+    })
+
+    expect replies.map(reply => reply.status()).sorted() == [201, 409]
+    expect replies[0].text_at("id") == replies[1].text_at("id")
+  })
+}
+
+test "notes are found by language and by topic" {
+  with_server(() => {
+    grace = coordinator()
+    _ = add_note(grace, "one")
+    acholi = add_note(grace, "two", language: "ach")
+
+    found = grace.get("/notes?language=ach&topic=HARVEST")
+    expect found.int_at("items.size") == 1 and found.text_at("items.0.id") == acholi
+    expect grace.get("/notes?topic=wax").int_at("items.size") == 0
+  })
+}
+
+test "only its uploader or a coordinator withdraws a note, and its audio can then be used again" {
+  with_server(() => {
+    grace = coordinator()
+    (okello, amina) = (new_officer(grace, "okello"), new_officer(grace, "amina"))
+    for allowed in [okello, grace] {
+      id = add_note(okello, "buzz")
+      expect amina.delete("/notes/{id}").status() == 403
+      expect allowed.delete("/notes/{id}").status() == 204
+      expect okello.get("/notes/{id}/audio").status() == 410
+      expect okello.get("/notes/{id}").json_at("is_withdrawn") == "true"
+    }
+  })
+}
