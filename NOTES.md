@@ -26,3 +26,8 @@
 - An upload is refused if it's empty, or if its last useful day has passed. The audio isn't decoded.
 - A note's label can't be edited. To correct it, or to reuse a recording next season, withdraw the
   note and upload it again. It then counts as a new note, which no group has yet.
+- A stop can't be dated before today. If a route has a village twice, its earliest date counts.
+- Notes with the same groups per byte go by which expires sooner, and then by which is older. Groups
+  that have waited equally long go in the order that they were listed.
+- A trip opens even if its load is empty. Its plan is then fixed: later uploads, withdrawals and
+  corrections to groups don't change it, though its manifest marks a note that was withdrawn.

@@ -15,6 +15,7 @@ import ./accounts
 import ./groups
 import ./notes
 import ./state { database }
+import ./trips
 import ./villages
 
 const max_audio_per_officer = 20_000_000_000
@@ -24,6 +25,7 @@ fn add_routes(edit router: http.Router<Text>) {
   villages.add_routes(edit router)
   groups.add_routes(edit router)
   notes.add_routes(edit router)
+  trips.add_routes(edit router)
   router.health("/healthz", () => true)
 }
 

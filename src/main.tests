@@ -3,7 +3,10 @@
 import server/access_test { Customer }
 import server/request_search
 import server/scenarios
-import ./scenes { add_group, add_note, add_village, coordinator, log_in, new_officer, with_server }
+import ./scenes {
+  add_group, add_note, add_village, coordinator, created_id, log_in, new_officer, plan_trip,
+  with_server,
+}
 
 fn set_up(name: Str) -> Customer {
   grace = coordinator()
@@ -11,6 +14,7 @@ fn set_up(name: Str) -> Customer {
   village = add_village(grace, "{name} village")
   _ = add_group(grace, village, ["lug"])
   _ = add_note(officer, "{name} advice")
+  _ = created_id(plan_trip(officer, [(village, "2027-03-02")]))
 
   Customer {
     people: [officer],

@@ -10,9 +10,9 @@ import server/saved_state { Tx }
 import server/verbs { Verbs }
 import ./access { Officer }
 import ./calendar
-import ./packing { NoteSize, max_note_bytes }
+import ./packing { Language, NoteSize, max_note_bytes }
 import ./paging { Page, PageSize }
-import ./state { database, Label, Language, Note, State }
+import ./state { database, Label, Note, State }
 
 // Planning a trip looks at every current note while other writers wait, so their number is limited.
 const max_current_notes = 5_000

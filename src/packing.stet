@@ -1,16 +1,22 @@
-// Chooses the notes that go on one phone. This module knows nothing of the store or of HTTP.
+// Chooses the notes that go on one phone. It works on plain values, and reads no tables.
 import time { Date }
+import server/store
 
 pub const max_note_bytes = 50_000_000
 const neglected_after_days = 30
 
 pub type NoteSize = Int where 1 <= it <= max_note_bytes
 
+// Languages are matched exactly, so each has to have just one spelling.
+pub type Language = Text
+  where it.size == 3 and it.bytes.all(byte => byte is 'a'..='z'),
+    "must be an ISO 639-3 code, such as lug"
+
 // A note that could be carried. `recorded_by` is the id of the group that made it, if that's known.
 pub data Candidate {
   id: Text,
   bytes: NoteSize,
-  language: Text,
+  language: Language,
   useful_until: Date,
   recorded_by: Text? = none,
 }
@@ -19,7 +25,8 @@ pub data Candidate {
 // bringing it.
 pub data Recipient {
   id: Text,
-  languages: List<Text>,
+  village: Text,
+  languages: List<Language>,
   arrival: Date,
   covered: Set<Text> = Set(),
   last_served: Date? = none,
@@ -44,6 +51,8 @@ pub type Load {
   pub readonly notes: Map<Text, NoteSize> = Map(),
 }
 
+pub Load is store.Row
+
 pub fn Load.new(space: Size) -> Load { Load { space } }
 
 fn Load.has_room_for(self, note: Candidate) -> Bool { note.bytes <= @space - @used }
@@ -56,8 +65,12 @@ fn Load.offer(edit self, note: Candidate) {
 }
 
 // Returns the ids of the loaded notes that are to be handed to this group.
-pub fn Load.notes_for(self, group: Recipient, notes: [Candidate]) -> List<Text> {
-  notes.filter_map(note => if @notes.has(note.id) and group.can_use(note) { note.id } else { none })
+pub fn Load.notes_for(self, group: Recipient, notes: [Candidate]) -> Set<Text> {
+  Set.of(notes.filter_map(note => if @serves(group, note) { note.id } else { none }))
+}
+
+fn Load.serves(self, group: Recipient, note: Candidate) -> Bool {
+  group.can_use(note) and @notes.has(note.id)
 }
 
 data Demand { note: Candidate, groups: Size }
@@ -88,7 +101,7 @@ fn queue_of_neglected(groups: [Recipient], today: Date) -> List<Recipient> {
 
 // Loads the best note that the group can use and that fits, unless the load already has one for it.
 fn Load.give_turn(edit self, group: Recipient, ranked: [Candidate]) {
-  if ranked.any(note => @notes.has(note.id) and group.can_use(note)) { return }
+  if ranked.any(note => @serves(group, note)) { return }
   if ranked.first_where(note => @has_room_for(note) and group.can_use(note)) is some(best) {
     @offer(best)
   }

@@ -9,7 +9,13 @@ fn new_note(id: Str, bytes: NoteSize, language: Str = "lug", until: Int = 30) ->
 }
 
 fn new_group(id: Str, language: Str = "lug", arrival: Int = 1) -> Recipient {
-  Recipient { id, languages: [language], arrival: in_days(arrival), last_served: today }
+  Recipient {
+    id,
+    village: "v",
+    languages: [language],
+    arrival: in_days(arrival),
+    last_served: today,
+  }
 }
 
 fn packed(notes: [Candidate], groups: [Recipient], space: Size) -> List<Text> {
@@ -28,7 +34,7 @@ test "a note for several groups takes its space once, and goes to them all" {
   (notes, groups) = ([new_note("a", 5)], [new_group("g"), new_group("h")])
   load = pack(notes, groups, 100, today)
   expect load.used == 5
-  expect groups.all(group => load.notes_for(group, notes) == ["a"])
+  expect groups.all(group => load.notes_for(group, notes).keys() == ["a"])
 }
 
 test "groups per byte decide, and not size or reach alone" {
@@ -152,6 +158,7 @@ test "packing matches a slow model" (
 
   recipients = groups.map(group => Recipient {
     id: "g",
+    village: "v",
     languages: group.speaks.map(speech => "{speech.name}"),
     arrival: in_days(group.arrival),
     covered: Set.of(group.has.map(at => "{at}")),

@@ -56,3 +56,40 @@ pub fn add_note(
 ) -> Text {
   created_id(client.call_with_bytes("POST", upload_path(language, until), audio))
 }
+
+// Each stop is a village's id and a date.
+pub fn plan_trip(client: TestClient, stops: [(Text, Text)], free_bytes: Int = 1000) -> Reply {
+  route = stops.map(((village, date)) => SentStop { village, date })
+  client.post("/trips", json.object().put("route", route).put("free_bytes", free_bytes).finish())
+}
+
+data SentStop is json.Json { village: Text, date: Text }
+
+// The notes that a trip's manifest lists for a group, with that status.
+pub fn assigned(client: TestClient, trip: Str, group: Str, status: Str = "pending") -> List<Text> {
+  manifest = json.parse(client.get("/trips/{trip}/manifest").body)
+  for visit in manifest.at("visits").items() {
+    if visit.at("group").text() == group { return visit.at(status).decode<List<Text>>() }
+  }
+
+  panic("the trip doesn't visit that group")
+}
+
+// A coordinator, an officer, and a village with one group, which speaks Luganda.
+pub data District { grace: TestClient, okello: TestClient, kasana: Text, group: Text }
+
+pub fn set_up_district() -> District {
+  grace = coordinator()
+  kasana = add_village(grace, "Kasana")
+  District {
+    grace,
+    okello: new_officer(grace, "okello"),
+    kasana,
+    group: add_group(grace, kasana, ["lug"]),
+  }
+}
+
+// Plans a trip to Kasana for the day after the scene begins, and returns its id.
+pub fn District.plan(self, officer: TestClient, free_bytes: Int = 1000) -> Text {
+  created_id(plan_trip(officer, [(@kasana, "2027-03-02")], free_bytes))
+}

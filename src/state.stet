@@ -5,7 +5,8 @@ import unicode
 import server/attachments
 import server/saved_state { Tx }
 import server/store
-import ./packing { NoteSize }
+import ./access
+import ./packing { Language, Load, NoteSize }
 
 pub type Name = Text
   where it.size <= 200 and not unicode.trim(it).is_empty(),
@@ -20,11 +21,6 @@ pub VillageIndexes is store.Indexes<Text, Village> {
     @name.add_unique(unicode.name_key(village.name))
   }
 }
-
-// Languages are matched exactly, so each has to have just one spelling.
-pub type Language = Text
-  where it.size == 3 and it.bytes.all(byte => byte is 'a'..='z'),
-    "must be an ISO 639-3 code, such as lug"
 
 pub type Languages = List<Language> where 1 <= it.size <= 50
 
@@ -70,10 +66,35 @@ pub NoteIndexes is store.Indexes<Text, Note> {
   }
 }
 
+pub data Stop is Json { village: Text, date: Date }
+pub type Route = List<Stop> where 1 <= it.size <= 200
+
+pub data Trip {
+  officer: Text,
+  route: Route,
+  load: Load,
+  planned_at: Moment,
+  closed_at: Moment? = none,
+}
+
+pub data TripIndexes { open_for: store.Index<Text> }
+
+// An officer has one open trip, since two loads that each fit a phone may not fit it together.
+pub TripIndexes is store.Indexes<Text, Trip> {
+  fn add_keys(edit self, _id: Text, trip: Trip) {
+    if trip.closed_at is none { @open_for.add_unique(trip.officer) }
+  }
+}
+
+// The notes that one trip is to hand to one group.
+pub data Visit { village: Text, date: Date, notes: Set<Text> }
+
 pub type State {
   pub villages: store.Table<Text, Village, store.InMemory, VillageIndexes> = store.Table(),
   pub groups: store.Table<Text, Group, store.InMemory, GroupIndexes> = store.Table(),
   pub notes: store.Table<Text, Note, store.InMemory, NoteIndexes> = store.Table(),
+  pub trips: store.Table<Text, Trip, store.InMemory, TripIndexes> = store.Table(),
+  pub visits: store.Table<(Text, Text), Visit> = store.Table(),  // by trip and group
 }
 
 pub State is store.Tables
@@ -86,7 +107,7 @@ pub State is saved_state.Stored {
 
   fn rules(before: State, after: State, edit tx: Tx) {
     // A new table won't compile until it's listed here.
-    State { villages, groups, notes } = after
+    State { villages, groups, notes, trips, visits } = after
 
     tx.guard_rule(
       "a village is never removed",
@@ -106,5 +127,12 @@ pub State is saved_state.Stored {
     })
 
     tx.guard_rule("a note is never removed, and keeps its label and size", labels_are_fixed)
+
+    only_own_trips = trips.all_changes(before.trips, (_, was, now) => {
+      (was else now) is some(trip) and access.acts_for(tx, trip.officer)
+    })
+
+    tx.guard_rule("only its officer or a coordinator changes a trip", only_own_trips)
+    tx.guard_rule("a visit never changes", visits.all_old_rows(before.visits, _ => false))
   }
 }

@@ -1,0 +1,95 @@
+// Plans a trip: gathers the facts from the store, packs a load, and saves who is to get what.
+import error
+import time { Date }
+import server/saved_state { Tx }
+import ./calendar
+import ./packing { Candidate, Recipient }
+import ./state { Route, State, Stop, Trip, Visit }
+
+// Each of these is compared with every current note while other writers wait.
+const max_groups_on_route = 100
+
+// Returns the new trip's id.
+pub fn plan_trip(edit state: State, edit tx: Tx, route: Route, free_bytes: Size) -> Text {
+  today = calendar.date_at(tx.now)
+  check_route(state, route, today)
+  if state.trips.count_by(it => it.open_for, tx.user_id) > 0 {
+    fail error.conflict("close your open trip first", code: "trip_open")
+  }
+
+  (notes, groups) = (candidates(state, today), recipients(state, route))
+  load = packing.pack(notes, groups, free_bytes, today)
+  id = tx.new_id()
+  for group in groups {
+    state.visits.insert((id, group.id), Visit {
+      village: group.village,
+      date: group.arrival,
+      notes: load.notes_for(group, notes),
+    })
+  }
+
+  state.trips.insert(id, Trip { officer: tx.user_id, route, load, planned_at: tx.now })
+  id
+}
+
+fn check_route(state: State, route: [Stop], today: Date) {
+  for at, stop in route {
+    _ = error.check_field(
+      "route[{at}].village",
+      state.villages.get(stop.village),
+      "isn't a village's id",
+    )
+    error.check(today <= stop.date, "a stop's date has already passed")
+  }
+}
+
+// The notes that haven't expired or been withdrawn.
+fn candidates(state: State, today: Date) -> List<Candidate> {
+  state.notes.all_by(it => it.offered_until).from(today).to_list().map(((id, note)) => Candidate {
+    id,
+    bytes: note.bytes,
+    language: note.label.language,
+    useful_until: note.label.useful_until,
+    recorded_by: note.label.recorded_by,
+  })
+}
+
+// The day that the route first reaches the village, if it does.
+fn arrival_at(route: [Stop], village: Str) -> Date? {
+  route.filter(stop => stop.village == village).min_by(stop => stop.date)?.date
+}
+
+// The active groups on the route, in the order that they were listed, which settles a tie for the
+// first turn.
+fn recipients(state: State, route: [Stop]) -> List<Recipient> {
+  var found = List<Recipient>()
+  for village in Set.of(route.map(stop => stop.village)) {
+    arrival = arrival_at(route, village) else panic("the village came from the route")
+    for (id, group) in state.groups.all_with_key(it => it.active_in, village).to_list() {
+      error.check(
+        found.size < max_groups_on_route,
+        "the route has too many groups",
+        code: "too_many_groups",
+      )
+      found.push(Recipient {
+        id,
+        village,
+        languages: group.profile.languages,
+        arrival,
+        covered: covered_notes(state, id),
+      })
+    }
+  }
+
+  found.sorted_by(group => group.id)
+}
+
+// The notes that an open trip is bringing this group.
+fn covered_notes(state: State, group: Str) -> Set<Text> {
+  var covered = Set<Text>()
+  for trip in state.trips.all_by(it => it.open_for).keys() {
+    if state.visits.get((trip, group)) is some(visit) { covered.add_all(visit.notes) }
+  }
+
+  covered
+}

@@ -1,0 +1,88 @@
+import tasks
+import server/scenarios { kill, move_clock, start }
+import ./scenes {
+  add_group, add_note, add_village, assigned, coordinator, created_id, new_officer, plan_trip,
+  set_up_district, with_server,
+}
+
+with scenarios
+
+test "a note for two villages is carried once, to the groups that understand it" {
+  with_server(() => {
+    world = set_up_district()
+    (grace, okello) = (world.grace, world.okello)
+    pabbo = add_village(grace, "Pabbo")
+    (both, acholi) = (add_group(grace, pabbo, ["ach", "lug"]), add_group(grace, pabbo, ["ach"]))
+    note = add_note(okello, "buzz")
+    _ = add_note(okello, "too long to fit")
+
+    trip = created_id(plan_trip(okello, [(world.kasana, "2027-03-02"), (pabbo, "2027-03-03")], 10))
+    kill()
+    start([])
+    expect okello.get("/trips/{trip}").int_at("used_bytes") == 4
+    manifest = okello.get("/trips/{trip}/manifest")
+    expect manifest.int_at("load.size") == 1 and manifest.text_at("load.0.id") == note
+    expect manifest.text_at("visits.2.village_name") == "Pabbo"
+    expect assigned(okello, trip, world.group) == [note] and assigned(okello, trip, both) == [note]
+    expect assigned(okello, trip, acholi).is_empty()
+  })
+}
+
+test "a village's earliest stop decides what's in time, wherever the route lists it" {
+  with_server(() => {
+    world = set_up_district()
+    _ = add_note(world.okello, "a day late", until: "2027-03-04")
+    just_in_time = add_note(world.okello, "last day", until: "2027-03-05")
+    route: List<(Text, Text)> = [(world.kasana, "9999-12-31"), (world.kasana, "2027-03-05")]
+    trip = created_id(plan_trip(world.okello, route))
+    expect assigned(world.okello, trip, world.group) == [just_in_time]
+  })
+}
+
+test "withdrawn notes, a group's own notes and inactive groups are left out" {
+  with_server(() => {
+    world = set_up_district()
+    inactive = add_group(world.grace, world.kasana, ["lug"])
+    expect world.grace.patch("/groups/{inactive}", `{"is_active":false}`).status() == 200
+    expect world.okello.delete("/notes/{add_note(world.okello, "wrong")}").status() == 204
+    own = "{scenes.upload_path()}&recorded_by={world.group}"
+    _ = created_id(world.okello.call_with_bytes("POST", own, "ours"))
+
+    manifest = world.okello.get("/trips/{world.plan(world.okello)}/manifest")
+    expect manifest.int_at("load.size") == 0 and manifest.int_at("visits.size") == 1
+  })
+}
+
+test "a trip needs listed villages, dates that haven't passed in Uganda, and real space" {
+  with_server(() => {
+    world = set_up_district()
+    expect plan_trip(world.okello, []).status() == 400
+    expect plan_trip(world.okello, [("nowhere", "2027-03-02")]).status() == 400
+    expect plan_trip(world.okello, [(world.kasana, "2027-03-02")], -1).status() == 400
+
+    move_clock(12h)  // It's now past midnight in Uganda, but not in UTC.
+    expect plan_trip(world.okello, [(world.kasana, "2027-03-01")]).status() == 400
+    expect plan_trip(world.okello, [(world.kasana, "2027-03-02")], 0).status() == 201
+  })
+}
+
+test "two officers who plan at once don't bring a group the same note" {
+  with_server(() => {
+    world = set_up_district()
+    officers = [world.okello, new_officer(world.grace, "amina")]
+    all_notes = [add_note(world.okello, "one"), add_note(world.okello, "two")]
+    trips = simulate(only: [], () => tasks.map_index(2, i => world.plan(officers[i], 3)))
+    expect trips.flat_map(trip => assigned(world.grace, trip, world.group)).sorted() == all_notes
+  })
+}
+
+test "one phone isn't given two loads, even at once" {
+  with_server(() => {
+    world = set_up_district()
+    statuses = simulate(only: [], () => {
+      tasks.map_index(2, _ => plan_trip(world.okello, [(world.kasana, "2027-03-02")]).status())
+    })
+
+    expect statuses.sorted() == [201, 409]
+  })
+}
