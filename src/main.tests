@@ -14,7 +14,9 @@ fn set_up(name: Str) -> Customer {
   village = add_village(grace, "{name} village")
   _ = add_group(grace, village, ["lug"])
   _ = add_note(officer, "{name} advice")
-  _ = created_id(plan_trip(officer, [(village, "2027-03-02")]))
+  first = created_id(plan_trip(officer, [(village, "2027-03-02")]))
+  expect officer.post("/trips/{first}/close", "").status() == 200
+  _ = created_id(plan_trip(officer, [(village, "2027-03-09")]))
 
   Customer {
     people: [officer],

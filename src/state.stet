@@ -133,6 +133,13 @@ pub State is saved_state.Stored {
     })
 
     tx.guard_rule("only its officer or a coordinator changes a trip", only_own_trips)
+
+    trips_only_close = trips.all_changes(before.trips, (_, was, now) => {
+      trip = was else return true
+      trip.closed_at is none and now == Trip { ..trip, closed_at: tx.now }
+    })
+
+    tx.guard_rule("the only change to a trip is that it closes", trips_only_close)
     tx.guard_rule("a visit never changes", visits.all_old_rows(before.visits, _ => false))
   }
 }

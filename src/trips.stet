@@ -6,6 +6,7 @@ import server/http { Request, Response }
 import server/verbs { Verbs }
 import ./access { Officer }
 import ./notes { NoteView }
+import ./paging { Page, PageSize }
 import ./planning
 import ./state { database, Route, State, Stop, Trip, Visit }
 
@@ -15,7 +16,9 @@ pub fn add_routes(edit router: http.Router<Text>) {
     group.read("GET /trips/:id/manifest", show_manifest)
   })
 
+  router.read("GET /trips", list)
   router.read("GET /trips/:id", show)
+  router.write("POST /trips/:id/close", close)
 }
 
 data TripView {
@@ -59,21 +62,62 @@ fn show(_: Officer, request: Request, id: Str) -> TripView {
   database.read(request, state => find_view(state, id))
 }
 
+data Search is http.Query {
+  only_open: Bool = false,
+  from: Text = "",
+  limit: PageSize = paging.default_size,
+}
+
+fn list(_: Officer, request: Request, search: Search) -> Page<TripView> {
+  database.read(request, state => {
+    paging.reply(
+      if search.only_open {
+        state.trips
+          .all_by(it => it.open_for)
+          .page(search.from, search.limit, (id, trip) => view(id, trip))
+      } else {
+        state.trips.all().reversed().page(search.from, search.limit, (id, trip) => view(id, trip))
+      }
+    )
+  })
+}
+
+// Only an open trip holds its notes, so this frees those that have no receipt.
+fn close(caller: Officer, request: Request, id: Str) -> Response {
+  database.write(request, caller, (state, tx) => {
+    var trip = error.found(state.trips.get(id))
+    access.check_acts_for(tx, trip.officer)
+    if trip.closed_at is none {
+      trip.closed_at = tx.now
+      state.trips.put(id, trip)
+    }
+
+    http.json_of(200, view(id, trip))
+  })
+}
+
 // All that an officer needs while offline: the notes to copy to the phone, and who gets which.
 data Manifest is Json { load: List<NoteView>, visits: List<VisitView> }
 
+// A note with no receipt is `pending` while the trip is open, and `missed` once it has closed.
 data VisitView {
   group: Text,
   group_name: Text,
   village_name: Text,
   date: Date,
-  pending: List<Text>,
+  pending: List<Text> = [],
+  missed: List<Text> = [],
 }
 
-fn visit_view(state: State, group: Str, visit: Visit) -> VisitView {
+fn visit_view(state: State, group: Str, visit: Visit, is_open: Bool) -> VisitView {
   group_name = state.groups.get(group)?.profile.name else panic("a group is never removed")
   village_name = state.villages.get(visit.village)?.name else panic("a village is never removed")
-  VisitView { group, group_name, village_name, date: visit.date, pending: visit.notes.keys() }
+  var shown = VisitView { group, group_name, village_name, date: visit.date }
+  for note in visit.notes {
+    if is_open { shown.pending.push(note) } else { shown.missed.push(note) }
+  }
+
+  shown
 }
 
 fn show_manifest(_: Officer, request: Request, id: Str) -> Manifest {
@@ -85,7 +129,7 @@ fn show_manifest(_: Officer, request: Request, id: Str) -> Manifest {
 
     var visits = List<VisitView>()
     for row in state.visits.all().under(id) {
-      visits.push(visit_view(state, row.key().1, row.value()))
+      visits.push(visit_view(state, row.key().1, row.value(), is_open: trip.closed_at is none))
     }
 
     visits.sort_by(visit => visit.date)

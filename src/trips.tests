@@ -86,3 +86,32 @@ test "one phone isn't given two loads, even at once" {
     expect statuses.sorted() == [201, 409]
   })
 }
+
+test "a note is held while its trip is open, and is eligible again once that closes" {
+  with_server(() => {
+    world = set_up_district()
+    note = add_note(world.okello, "buzz")
+    first = world.plan(world.okello)
+    expect assigned(world.grace, world.plan(world.grace), world.group).is_empty()
+
+    expect world.okello.post("/trips/{first}/close", "").status() == 200
+    expect assigned(world.okello, first, world.group).is_empty()
+    expect assigned(world.okello, first, world.group, "missed") == [note]
+    expect assigned(world.okello, world.plan(world.okello), world.group) == [note]
+  })
+}
+
+test "only its officer or a coordinator closes a trip, and closing it again changes nothing" {
+  with_server(() => {
+    world = set_up_district()
+    trip = world.plan(world.okello)
+    expect new_officer(world.grace, "amina").post("/trips/{trip}/close", "").status() == 403
+    expect world.grace.get("/trips?only_open=true").text_at("items.0.id") == trip
+
+    closed_at = world.grace.post("/trips/{trip}/close", "").text_at("closed_at")
+    move_clock(1h)
+    expect world.okello.post("/trips/{trip}/close", "").text_at("closed_at") == closed_at
+    expect world.grace.get("/trips?only_open=true").int_at("items.size") == 0
+    expect world.grace.get("/trips").text_at("items.0.closed_at") == closed_at
+  })
+}
