@@ -31,3 +31,5 @@
   that have waited equally long go in the order that they were listed.
 - A trip opens even if its load is empty. Its plan is then fixed: later uploads, withdrawals and
   corrections to groups don't change it, though its manifest marks a note that was withdrawn.
+- A receipt has to be for a note that its trip had for that group, or its whole batch is refused.
+- A delivery is dated by its stop, or by the day that its receipt came if that's earlier.

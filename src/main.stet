@@ -14,6 +14,7 @@ import ./access
 import ./accounts
 import ./groups
 import ./notes
+import ./receipts
 import ./state { database }
 import ./trips
 import ./villages
@@ -26,6 +27,7 @@ fn add_routes(edit router: http.Router<Text>) {
   groups.add_routes(edit router)
   notes.add_routes(edit router)
   trips.add_routes(edit router)
+  receipts.add_routes(edit router)
   router.health("/healthz", () => true)
 }
 

@@ -12,11 +12,13 @@ fn set_up(name: Str) -> Customer {
   grace = coordinator()
   (officer, spare) = (new_officer(grace, name), log_in(name))
   village = add_village(grace, "{name} village")
-  _ = add_group(grace, village, ["lug"])
-  _ = add_note(officer, "{name} advice")
+  group = add_group(grace, village, ["lug"])
+  note = add_note(officer, "{name} advice")
+  _ = add_note(officer, "more {name} advice")
   first = created_id(plan_trip(officer, [(village, "2027-03-02")]))
   expect officer.post("/trips/{first}/close", "").status() == 200
-  _ = created_id(plan_trip(officer, [(village, "2027-03-09")]))
+  second = created_id(plan_trip(officer, [(village, "2027-03-09")]))
+  expect scenes.send_receipts(officer, second, group, [note]).status() == 204
 
   Customer {
     people: [officer],

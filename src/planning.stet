@@ -84,9 +84,10 @@ fn recipients(state: State, route: [Stop]) -> List<Recipient> {
   found.sorted_by(group => group.id)
 }
 
-// The notes that an open trip is bringing this group.
+// The notes that this group has received, or that an open trip is bringing it.
 fn covered_notes(state: State, group: Str) -> Set<Text> {
   var covered = Set<Text>()
+  for (_, note, _) in state.receipts.all().under(group).keys() { covered.add(note) }
   for trip in state.trips.all_by(it => it.open_for).keys() {
     if state.visits.get((trip, group)) is some(visit) { covered.add_all(visit.notes) }
   }

@@ -93,3 +93,14 @@ pub fn set_up_district() -> District {
 pub fn District.plan(self, officer: TestClient, free_bytes: Int = 1000) -> Text {
   created_id(plan_trip(officer, [(@kasana, "2027-03-02")], free_bytes))
 }
+
+pub fn close_trip(client: TestClient, trip: Str) {
+  expect client.post("/trips/{trip}/close", "").status() == 200
+}
+
+data SentReceipt is json.Json { group: Text, note: Text }
+
+pub fn send_receipts(client: TestClient, trip: Str, group: Str, notes: [Text]) -> Reply {
+  receipts = notes.map(note => SentReceipt { group, note })
+  client.post("/trips/{trip}/receipts", json.object().put("receipts", receipts).finish())
+}

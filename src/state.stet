@@ -89,15 +89,38 @@ pub TripIndexes is store.Indexes<Text, Trip> {
 // The notes that one trip is to hand to one group.
 pub data Visit { village: Text, date: Date, notes: Set<Text> }
 
+pub type ReceiptKey = (Text, Text, Text)  // group, note and trip
+pub data Receipt { delivered_on: Date, recorded_at: Moment }
+pub data ReceiptIndexes { group_and_date: store.Index<(Text, Date)>, note: store.Index<Text> }
+
+pub ReceiptIndexes is store.Indexes<ReceiptKey, Receipt> {
+  fn add_keys(edit self, key: ReceiptKey, receipt: Receipt) {
+    (group, note, _) = key
+    @group_and_date.add((group, receipt.delivered_on))
+    @note.add(note)
+  }
+}
+
 pub type State {
   pub villages: store.Table<Text, Village, store.InMemory, VillageIndexes> = store.Table(),
   pub groups: store.Table<Text, Group, store.InMemory, GroupIndexes> = store.Table(),
   pub notes: store.Table<Text, Note, store.InMemory, NoteIndexes> = store.Table(),
   pub trips: store.Table<Text, Trip, store.InMemory, TripIndexes> = store.Table(),
   pub visits: store.Table<(Text, Text), Visit> = store.Table(),  // by trip and group
+  pub receipts: store.Table<ReceiptKey, Receipt, store.InMemory, ReceiptIndexes> = store.Table(),
 }
 
 pub State is store.Tables
+
+// These two use `read`, since `get` would copy a large row for each receipt of a batch.
+pub fn State.officer_of(self, trip: Str) -> Text? { @trips.read(trip, row => row.officer) }
+
+// The day on which the trip was to hand this note to this group, or none if it wasn't to.
+pub fn State.due_date(self, trip: Str, group: Str, note: Str) -> Date? {
+  (is_assigned, date) =
+    try @visits.read((trip, group), visit => (visit.notes.has(note), visit.date))
+  if is_assigned { date } else { none }
+}
 
 pub const database = saved_state.Database<State>.new()
 
@@ -107,7 +130,7 @@ pub State is saved_state.Stored {
 
   fn rules(before: State, after: State, edit tx: Tx) {
     // A new table won't compile until it's listed here.
-    State { villages, groups, notes, trips, visits } = after
+    State { villages, groups, notes, trips, visits, receipts } = after
 
     tx.guard_rule(
       "a village is never removed",
@@ -141,5 +164,20 @@ pub State is saved_state.Stored {
 
     tx.guard_rule("the only change to a trip is that it closes", trips_only_close)
     tx.guard_rule("a visit never changes", visits.all_old_rows(before.visits, _ => false))
+
+    receipts_are_fixed = receipts.all_old_rows(before.receipts, _ => false)
+    tx.guard_rule("a receipt is never changed or removed", receipts_are_fixed)
+
+    receipts_are_due = receipts.all_changes(before.receipts, ((group, note, trip), _, _) => {
+      before.due_date(trip, group, note) is not none
+    })
+
+    tx.guard_rule("a receipt is for a note that its trip had for that group", receipts_are_due)
+
+    only_own_receipts = receipts.all_changes(before.receipts, ((_, _, trip), _, _) => {
+      before.officer_of(trip) is some(officer) and access.acts_for(tx, officer)
+    })
+
+    tx.guard_rule("only its officer or a coordinator hands in a trip's receipts", only_own_receipts)
   }
 }

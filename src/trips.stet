@@ -106,15 +106,23 @@ data VisitView {
   village_name: Text,
   date: Date,
   pending: List<Text> = [],
+  delivered: List<Text> = [],
   missed: List<Text> = [],
 }
 
-fn visit_view(state: State, group: Str, visit: Visit, is_open: Bool) -> VisitView {
+fn visit_view(state: State, key: (Text, Text), visit: Visit, is_open: Bool) -> VisitView {
+  (trip, group) = key
   group_name = state.groups.get(group)?.profile.name else panic("a group is never removed")
   village_name = state.villages.get(visit.village)?.name else panic("a village is never removed")
   var shown = VisitView { group, group_name, village_name, date: visit.date }
   for note in visit.notes {
-    if is_open { shown.pending.push(note) } else { shown.missed.push(note) }
+    if state.receipts.has((group, note, trip)) {
+      shown.delivered.push(note)
+    } else if is_open {
+      shown.pending.push(note)
+    } else {
+      shown.missed.push(note)
+    }
   }
 
   shown
@@ -129,7 +137,7 @@ fn show_manifest(_: Officer, request: Request, id: Str) -> Manifest {
 
     var visits = List<VisitView>()
     for row in state.visits.all().under(id) {
-      visits.push(visit_view(state, row.key().1, row.value(), is_open: trip.closed_at is none))
+      visits.push(visit_view(state, row.key(), row.value(), is_open: trip.closed_at is none))
     }
 
     visits.sort_by(visit => visit.date)

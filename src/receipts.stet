@@ -1,0 +1,85 @@
+// The routes for receipts, which settle what was delivered.
+import error
+import json { Json }
+import time { Date }
+import server/http { Request, Response }
+import server/verbs { Verbs }
+import ./access { Officer }
+import ./calendar
+import ./paging { Page, PageQuery }
+import ./state { database, Receipt, ReceiptKey, State }
+
+pub fn add_routes(edit router: http.Router<Text>) {
+  router.with(http.Options { max_body: 1_000_000 }, group => {
+    group.write("POST /trips/:id/receipts", hand_in)
+  })
+
+  router.read("GET /groups/:id/receipts", list_for_group)
+  router.read("GET /notes/:id/receipts", list_for_note)
+}
+
+data Delivery { group: Text, note: Text }
+type Deliveries = List<Delivery> where it.size <= 5_000
+data Batch is Json { receipts: Deliveries }
+
+// A closed trip still takes receipts, since one that turns up late is no less true.
+fn hand_in(caller: Officer, request: Request, id: Str, batch: Batch) -> Response {
+  database.write(request, caller, (state, tx) => {
+    access.check_acts_for(tx, error.found(state.officer_of(id)))
+    for at, delivery in batch.receipts {
+      due = error.check_field(
+        "receipts[{at}]",
+        state.due_date(id, delivery.group, delivery.note),
+        "isn't a note that this trip had for that group",
+      )
+      record(edit state, (delivery.group, delivery.note, id), due, tx.now)
+    }
+
+    http.empty(204)
+  })
+}
+
+// A receipt that's sent again changes nothing. One that comes back ahead of its stop is dated
+// today, as a date in the future would put off the group's next first turn.
+fn record(edit state: State, key: ReceiptKey, due: Date, now: Moment) {
+  if state.receipts.has(key) { return }
+  state.receipts.insert(key, Receipt {
+    delivered_on: min(due, calendar.date_at(now)),
+    recorded_at: now,
+  })
+}
+
+data ReceiptView is Json {
+  group: Text,
+  note: Text,
+  trip: Text,
+  delivered_on: Date,
+  recorded_at: Moment,
+}
+
+fn view(key: ReceiptKey, receipt: Receipt) -> ReceiptView {
+  (group, note, trip) = key
+  ReceiptView {
+    group,
+    note,
+    trip,
+    delivered_on: receipt.delivered_on,
+    recorded_at: receipt.recorded_at,
+  }
+}
+
+fn list_for_group(_: Officer, request: Request, id: Str, wanted: PageQuery) -> Page<ReceiptView> {
+  database.read(request, state => {
+    if not state.groups.has(id) { fail error.not_found() }
+    rows = state.receipts.all_by(it => it.group_and_date).under(id).reversed()
+    paging.reply(rows.page(wanted.from, wanted.limit, (key, receipt) => view(key, receipt)))
+  })
+}
+
+fn list_for_note(_: Officer, request: Request, id: Str, wanted: PageQuery) -> Page<ReceiptView> {
+  database.read(request, state => {
+    if not state.notes.has(id) { fail error.not_found() }
+    rows = state.receipts.all_with_key(it => it.note, id)
+    paging.reply(rows.page(wanted.from, wanted.limit, (key, receipt) => view(key, receipt)))
+  })
+}

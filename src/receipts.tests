@@ -1,0 +1,85 @@
+import tasks
+import server/scenarios
+import ./scenes {
+  add_group, add_note, assigned, close_trip, new_officer, send_receipts, set_up_district,
+  with_server,
+}
+
+with scenarios
+
+test "a receipt settles one note for one group, and the rest go out again" {
+  with_server(() => {
+    world = set_up_district()
+    okello = world.okello
+    neighbor = add_group(world.grace, world.kasana, ["lug"])
+    (one, two) = (add_note(okello, "one"), add_note(okello, "two"))
+    first = world.plan(okello)
+    expect send_receipts(okello, first, world.group, [one, one]).status() == 204
+    expect assigned(okello, first, world.group, "delivered") == [one]
+    expect assigned(okello, first, world.group) == [two]
+    close_trip(okello, first)
+
+    second = world.plan(okello)
+    expect assigned(okello, second, world.group) == [two]
+    expect assigned(okello, second, neighbor) == [one, two]
+    for listed in [
+      okello.get("/groups/{world.group}/receipts"),
+      okello.get("/notes/{one}/receipts"),
+    ] {
+      expect listed.int_at("items.size") == 1 and listed.text_at("items.0.trip") == first
+    }
+  })
+}
+
+test "a batch is refused whole if it's another officer's, or names what wasn't assigned" {
+  with_server(() => {
+    world = set_up_district()
+    (note, acholi) = (add_note(world.okello, "one"), add_note(world.okello, "two", "ach"))
+    (trip, amina) = (world.plan(world.okello), new_officer(world.grace, "amina"))
+    expect send_receipts(amina, trip, world.group, [note]).status() == 403
+    expect send_receipts(world.okello, trip, "nobody", [note]).status() == 400
+
+    refusal = send_receipts(world.okello, trip, world.group, [note, acholi])
+    expect refusal.status() == 400 and refusal.text_at("field") == "receipts[1]"
+    expect assigned(world.okello, trip, world.group, "delivered").is_empty()
+  })
+}
+
+test "a receipt counts if it comes after its trip has closed and another has the note" {
+  with_server(() => {
+    world = set_up_district()
+    note = add_note(world.okello, "buzz")
+    first = world.plan(world.okello)
+    close_trip(world.okello, first)
+    second = world.plan(world.okello)
+    expect send_receipts(world.grace, first, world.group, [note]).status() == 204
+    close_trip(world.okello, second)
+
+    expect assigned(world.okello, second, world.group, "missed") == [note]
+    expect assigned(world.okello, world.plan(world.okello), world.group).is_empty()
+  })
+}
+
+test "whatever fails as a trip closes, an acknowledged receipt is kept and a retry adds no other" {
+  with_server(() => {
+    world = set_up_district()
+    okello = world.okello
+    notes = [add_note(okello, "one"), add_note(okello, "two")]
+    trip = world.plan(okello)
+    replies = simulate(() => tasks.map_index(3, i => {
+      if i < 2 {
+        send_receipts(okello, trip, world.group, [notes[i]])
+      } else {
+        okello.post("/trips/{trip}/close", "")
+      }
+    }))
+
+    delivered = assigned(okello, trip, world.group, "delivered")
+    for i, note in notes {
+      if replies[i].end is :status(204) { expect delivered.has(note) }
+    }
+
+    expect send_receipts(okello, trip, world.group, notes).status() == 204
+    expect okello.get("/groups/{world.group}/receipts").int_at("items.size") == 2
+  })
+}
