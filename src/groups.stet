@@ -2,9 +2,12 @@
 import error
 import format
 import json { Json }
+import time { Date }
 import server/http { Request, Response }
 import server/verbs { Verbs }
 import ./access { Coordinator, Officer }
+import ./calendar
+import ./packing
 import ./paging { Page, PageQuery }
 import ./state { database, Group, Profile, State }
 
@@ -15,11 +18,13 @@ pub fn add_routes(edit router: http.Router<Text>) {
   router.write("PATCH /groups/:id", correct)
 }
 
-data GroupView { id: Text, profile: format.Flat<Profile> }
+data GroupView { id: Text, profile: format.Flat<Profile>, last_served: Date?, is_neglected: Bool }
 GroupView is Json { writes_null = true }
 
-fn view(id: Str, group: Group) -> GroupView {
-  GroupView { id, profile: format.Flat { value: group.profile } }
+fn view(state: State, id: Str, group: Group, now: Moment) -> GroupView {
+  last_served = state.last_served(id)
+  is_neglected = packing.is_neglected(last_served, calendar.date_at(now))
+  GroupView { id, profile: format.Flat { value: group.profile }, last_served, is_neglected }
 }
 
 fn check_village(state: State, profile: Profile) {
@@ -31,26 +36,30 @@ fn add(caller: Coordinator, request: Request, profile: Profile) -> Response {
     check_village(state, profile)
     (id, group) = (tx.new_id(), Group { profile })
     state.groups.insert(id, group)
-    http.json_of(201, view(id, group))
+    http.json_of(201, view(state, id, group, tx.now))
   })
 }
 
 fn list(_: Officer, request: Request, wanted: PageQuery) -> Page<GroupView> {
+  now = Clock.now()
   database.read(request, state => {
-    paging.reply(state.groups.all().page(wanted.from, wanted.limit, (id, group) => view(id, group)))
+    paging.reply(
+      state.groups.all().page(wanted.from, wanted.limit, (id, group) => view(state, id, group, now))
+    )
   })
 }
 
 fn show(_: Officer, request: Request, id: Str) -> GroupView {
-  database.read(request, state => view(id, error.found(state.groups.get(id))))
+  now = Clock.now()
+  database.read(request, state => view(state, id, error.found(state.groups.get(id)), now))
 }
 
 fn correct(caller: Coordinator, request: Request, id: Str, patch: http.Patch<Profile>) -> Response {
-  database.write(request, caller, (state, _) => {
+  database.write(request, caller, (state, tx) => {
     var group = error.found(state.groups.get(id))
     group.profile = patch.applied_to(group.profile)
     check_village(state, group.profile)
     state.groups.put(id, group)
-    http.json_of(200, view(id, group))
+    http.json_of(200, view(state, id, group, tx.now))
   })
 }

@@ -77,6 +77,7 @@ fn recipients(state: State, route: [Stop]) -> List<Recipient> {
         languages: group.profile.languages,
         arrival,
         covered: covered_notes(state, id),
+        last_served: state.last_served(id),
       })
     }
   }

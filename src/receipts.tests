@@ -1,8 +1,8 @@
 import tasks
-import server/scenarios
+import server/scenarios { day, move_clock }
 import ./scenes {
-  add_group, add_note, assigned, close_trip, new_officer, send_receipts, set_up_district,
-  with_server,
+  add_group, add_note, assigned, close_trip, created_id, new_officer, plan_trip, send_receipts,
+  set_up_district, with_server,
 }
 
 with scenarios
@@ -81,5 +81,45 @@ test "whatever fails as a trip closes, an acknowledged receipt is kept and a ret
 
     expect send_receipts(okello, trip, world.group, notes).status() == 204
     expect okello.get("/groups/{world.group}/receipts").int_at("items.size") == 2
+  })
+}
+
+test "a group keeps its first turn until it has a receipt, and is neglected again 30 days later" {
+  with_server(() => {
+    world = set_up_district()
+    okello = world.okello
+    acholi = add_group(world.grace, world.kasana, ["ach"])
+    (small, _) = (add_note(okello, "a"), add_note(okello, "b"))
+    large = add_note(okello, "large", "ach")
+
+    close_trip(okello, world.plan(okello, 5))
+    second = created_id(plan_trip(okello, [(world.kasana, "2027-12-31")], 5))
+    expect send_receipts(okello, second, world.group, [small]).status() == 204
+    close_trip(okello, second)
+    expect assigned(okello, world.plan(okello, 5), acholi) == [large]
+
+    // The wait began when the receipt came, and not on the stop's date, which is still to come.
+    move_clock(day * 29)
+    served = okello.get("/groups/{world.group}")
+    expect served.text_at("last_served") == "2027-03-01"
+    expect served.json_at("is_neglected") == "false"
+    move_clock(day)
+    expect scenes.coordinator().get("/groups/{world.group}").json_at("is_neglected") == "true"
+  })
+}
+
+test "a group was last served at its latest stop, whichever receipt came last" {
+  with_server(() => {
+    world = set_up_district()
+    note = add_note(world.okello, "buzz")
+    first = world.plan(world.okello)
+    close_trip(world.okello, first)
+    second = created_id(plan_trip(world.okello, [(world.kasana, "2027-03-09")]))
+    move_clock(day * 20)
+    for trip in [second, first] {
+      expect send_receipts(world.okello, trip, world.group, [note]).status() == 204
+    }
+
+    expect world.okello.get("/groups/{world.group}").text_at("last_served") == "2027-03-09"
   })
 }

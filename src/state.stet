@@ -122,6 +122,11 @@ pub fn State.due_date(self, trip: Str, group: Str, note: Str) -> Date? {
   if is_assigned { date } else { none }
 }
 
+pub fn State.last_served(self, group: Str) -> Date? {
+  latest = @receipts.all_by(it => it.group_and_date).under(group).reversed().limit(1).values()
+  latest.first()?.delivered_on
+}
+
 pub const database = saved_state.Database<State>.new()
 
 pub State is saved_state.Stored {
