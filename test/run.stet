@@ -1,14 +1,28 @@
-// Checks the built server on real sockets and files.
+// Runs the built server at every limit at once: the largest recording, the most notes, the longest
+// route, the most groups on it and the largest batches of receipts.
 import exec
 import json { Json }
 import settings
+import tasks
 import unix
-import web
+import web { Client }
 
-data Login is Json { name: Text, password: Text }
+const most_audio_bytes = 50_000_000
+const most_notes = 5_000
+const most_stops = 200
+const most_groups = 100
+const most_languages = 50
+
 data Session is Json { token: Text }
 data Created is Json { id: Text }
-data Listed is Json { items: List<Created> }
+data NewGroup is Json { name: Text = "Beekeepers", village: Text, languages: List<Text> }
+data Stop { village: Text, date: Text = "2999-01-01" }
+data NewTrip is Json { route: List<Stop>, free_bytes: Int = 1 << 56 }
+data Trip is Json { id: Text, note_count: Int }
+data Visit { group: Text, pending: List<Text>, delivered: List<Text> }
+data Manifest is Json { visits: List<Visit> }
+data Receipt { group: Text, note: Text }
+data Batch is Json { receipts: List<Receipt> }
 
 // Starts the server, and waits until it says that it's ready.
 fn start() -> exec.Child {
@@ -28,21 +42,93 @@ fn start() -> exec.Child {
   server
 }
 
+fn add_group(api: Client, village: Str) -> Text {
+  var languages = List<Text>()
+  languages.grow_to(most_languages - 1, "ach")
+  languages.push("lug")  // The notes' language comes last, where it takes longest to find.
+  api.post_json<Created>("/groups", json.encode(NewGroup { village, languages })).id
+}
+
+fn upload(api: Client, audio: Str) -> web.SendResult {
+  api.send(
+    "/notes?language=lug&topic=harvest&useful_from=2027-01-01&useful_until=2999-01-01",
+    web.Request { method: "POST", body: :bytes("audio/amr", audio) },
+  )
+}
+
+fn fill_library(api: Client) {
+  statuses = tasks.map_index(8, lane => {
+    List.filled_by(most_notes / 8, i => {
+      audio = if lane == 0 and i == 0 { "z".repeat(most_audio_bytes) } else { "{lane} {i}" }
+      upload(api, audio).status()
+    })
+  })
+
+  if statuses.any(lane => lane.any(status => status != 201)) { panic("an upload failed") }
+  if upload(api, "one more").status() != 409 { panic("a note over the limit wasn't refused") }
+}
+
+fn check_too_many_groups(api: Client, wanted: NewTrip) {
+  extra = add_group(api, wanted.route[0].village)
+  sent = api.send("/trips", web.Request { method: "POST", body: :json(json.encode(wanted)) })
+  if sent.status() != 400 { panic("a route with too many groups wasn't refused") }
+  _ = api.request("/groups/{extra}", web.Request {
+    method: "PATCH",
+    body: :json(`{"is_active":false}`),
+  })
+}
+
+fn plan(api: Client, wanted: NewTrip) -> Trip {
+  began = Clock.monotonic()
+  trip = api.post_json<Trip>("/trips", json.encode(wanted))
+  Console.print("planned {trip.note_count} notes in {Clock.monotonic() - began}")
+  trip
+}
+
+fn visits_of(api: Client, trip: Trip) -> List<Visit> {
+  reply = api.request("/trips/{trip.id}/manifest", web.Request { max_body: 64 << 20 })
+  visits = json.decode<Manifest>(reply.body).visits
+  if visits.size != most_groups { panic("the manifest lacks a group") }
+  visits
+}
+
 fn main() {
   url = settings.url("URL") else panic("URL isn't set")
-  var api = web.Client { site: web.site(url) }, server = start()
-  login = Login { name: "grace", password: "a long password" }
-  token = api.post_json<Session>("/login", json.encode(login)).token
+  var api = Client { site: web.site(url), timeout: 60s }, server = start()
+  token = api.post_json<Session>("/login", `{"name":"grace","password":"a long password"}`).token
   api.auth = web.bearer_from_secret(copy token, url)
-  village = api.post_json<Created>("/villages", `{"name":"Kasana"}`)
 
-  // The village is really on the disk.
+  route = List.filled_by(most_stops, i => {
+    Stop {
+      village: api.post_json<Created>(
+        "/villages",
+        json.object().put("name", "Village {i}").finish(),
+      ).id,
+    }
+  })
+
+  for stop in route[..most_groups] { _ = add_group(api, stop.village) }
+  wanted = NewTrip { route }
+  check_too_many_groups(api, wanted)
+  fill_library(api)
+
+  trip = plan(api, wanted)
+  for visit in visits_of(api, trip) {
+    receipts = visit.pending.map(note => Receipt { group: visit.group, note })
+    _ = api.post("/trips/{trip.id}/receipts", :json(json.encode(Batch { receipts })))
+  }
+
   _ = exec.stop(server, :kill, 0s)
   server = start()
-  if api.get_json<Listed>("/villages").items != [village] { panic("the village is lost") }
+  if visits_of(api, trip).any(visit => visit.delivered.size != most_notes) {
+    panic("a receipt is lost")
+  }
+
+  _ = api.post("/trips/{trip.id}/close", :empty)
+  if plan(api, wanted).note_count != 0 { panic("a delivered note was packed again") }
 
   // On Windows, :term is a kill.
-  stopped = exec.stop(server, :term, 10s)
+  stopped = exec.stop(server, :term, 30s)
   if stopped is not :exited(0) and Process.system() is not :windows {
     panic("the server didn't stop cleanly")
   }
