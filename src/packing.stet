@@ -50,6 +50,7 @@ pub type Load {
   pub readonly used: Size = 0,
   pub readonly notes: Map<Text, NoteSize> = Map(),
 }
+  claim @used == @notes.values().sum() and @used <= @space
 
 pub Load is store.Row
 
@@ -66,6 +67,20 @@ fn Load.offer(edit self, note: Candidate) {
 
 // Returns the ids of the loaded notes that are to be handed to this group.
 pub fn Load.notes_for(self, group: Recipient, notes: [Candidate]) -> Set<Text> {
+  // A group is assigned only what's on the phone, and nothing that it can't understand, that comes
+  // too late or that it has no need of.
+  claim every id in result { @notes.has(id) and not group.covered.has(id) }
+  claim every id in result {
+    any note in notes {
+      note.id == id and group.languages.has(note.language) and group.arrival <= note.useful_until
+    }
+  }
+
+  // The one copy serves every group that can use it.
+  claim every note in notes {
+    if @notes.has(note.id) and group.can_use(note) { result.has(note.id) }
+  }
+
   Set.of(notes.filter_map(note => if @serves(group, note) { note.id } else { none }))
 }
 
@@ -84,6 +99,11 @@ fn Demand.outranks(self, other: Demand) -> Bool {
 
 // Returns the notes that some group can use, best first. Those that tie keep their order.
 fn rank(notes: [Candidate], groups: [Recipient]) -> List<Candidate> {
+  claim every note in result { notes.has(note) and is_wanted(note, groups) }
+  claim every note in notes {
+    if is_wanted(note, groups) { result.has(note) }
+  }
+
   var demands = notes
     .map(note => Demand { note, groups: groups.count(group => group.can_use(note)) })
     .filter(demand => demand.groups > 0)
@@ -94,6 +114,8 @@ fn rank(notes: [Candidate], groups: [Recipient]) -> List<Candidate> {
 // Returns the neglected groups: those never served, and then the longest wait first. Those that tie
 // keep their order.
 fn queue_of_neglected(groups: [Recipient], today: Date) -> List<Recipient> {
+  claim every group in result { is_neglected(group.last_served, today) }
+
   groups
     .filter(group => is_neglected(group.last_served, today))
     .sorted_by(group => group.last_served?.day_number() else Int.min_value())
@@ -107,10 +129,88 @@ fn Load.give_turn(edit self, group: Recipient, ranked: [Candidate]) {
   }
 }
 
-pub fn pack(notes: [Candidate], groups: [Recipient], space: Size, today: Date) -> Load {
-  ranked = rank(notes, groups)
+// Returns the load as it is once every neglected group has had its turn.
+fn first_turns(ranked: [Candidate], groups: [Recipient], space: Size, today: Date) -> Load {
+  claim result.space == space and result.is_drawn_from(ranked)
+
+  // None of the space has gone to the other groups yet, and a neglected group is passed over only
+  // if nothing for it fits.
+  claim every id, _ in result.notes {
+    any note in ranked {
+      note.id == id and is_wanted(note, queue_of_neglected(groups, today))
+    }
+  }
+
+  claim every group in groups {
+    if is_neglected(group.last_served, today) { result.has_had_turn(group, ranked) }
+  }
+
   var load = Load(space)
-  for group in queue_of_neglected(groups, today) { load.give_turn(group, ranked) }
-  for note in ranked { load.offer(note) }
+  queue = queue_of_neglected(groups, today)
+  for at, group in queue {
+    invariant load.space == space and load.is_drawn_from(ranked)
+    invariant every id, _ in load.notes {
+      any note in ranked { note.id == id and is_wanted(note, queue) }
+    }
+
+    invariant every earlier in queue[..at] { load.has_had_turn(earlier, ranked) }
+
+    load.give_turn(group, ranked)
+  }
+
   load
+}
+
+// Adds each note that fits, in order.
+fn Load.fill(edit self, ranked: [Candidate]) {
+  claim @space == old @space
+  claim every id, _ in old @notes { @notes.has(id) }
+  claim if (old self).is_drawn_from(ranked) { @is_drawn_from(ranked) }
+  claim every note in ranked { @notes.has(note.id) or @used + note.bytes > @space }
+
+  for note in ranked { @offer(note) }
+}
+
+pub fn pack(notes: [Candidate], groups: [Recipient], space: Size, today: Date) -> Load {
+  claim result.space == space and result.notes.values().sum() <= space
+
+  // Each note counts at its real size, and none is carried for nobody.
+  claim every id, bytes in result.notes {
+    any note in notes {
+      note.id == id and note.bytes == bytes and is_wanted(note, groups)
+    }
+  }
+
+  // A wanted note stays behind only if there's no room left for it.
+  claim every note in notes {
+    if is_wanted(note, groups) and not result.notes.has(note.id) {
+      result.used + note.bytes > space
+    }
+  }
+
+  // No first turn is taken back.
+  claim every id, _ in first_turns(rank(notes, groups), groups, space, today).notes {
+    result.notes.has(id)
+  }
+
+  ranked = rank(notes, groups)
+  var load = first_turns(ranked, groups, space, today)
+  load.fill(ranked)
+  load
+}
+
+spec fn is_wanted(note: Candidate, groups: [Recipient]) -> Bool {
+  any group in groups { group.can_use(note) }
+}
+
+spec fn Load.is_drawn_from(self, notes: [Candidate]) -> Bool {
+  every id, bytes in @notes {
+    any note in notes { note.id == id and note.bytes == bytes }
+  }
+}
+
+spec fn Load.has_had_turn(self, group: Recipient, notes: [Candidate]) -> Bool {
+  (any note in notes { group.can_use(note) and @notes.has(note.id) }) or every note in notes {
+    if group.can_use(note) { @used + note.bytes > @space }
+  }
 }
