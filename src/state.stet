@@ -137,52 +137,69 @@ pub State is saved_state.Stored {
     // A new table won't compile until it's listed here.
     State { villages, groups, notes, trips, visits, receipts } = after
 
-    tx.guard_rule(
-      "a village is never removed",
-      villages.all_changes(before.villages, (_, _, village) => village is not none),
-    )
-    tx.guard_rule(
-      "a group is never removed, and is in a listed village",
-      groups.all_changes(
-        before.groups,
-        (_, _, row) => row is some(group) and villages.has(group.profile.village),
-      ),
-    )
+    villages_stay = villages.all_changes(before.villages, (_, _, now) => now is not none)
+    kept_villages_stay = tx.keeps_rule("a village is never removed", villages_stay)
+    proved require kept_villages_stay
+
+    groups_stay = groups.all_changes(before.groups, (_, _, now) => {
+      now is some(group) and villages.has(group.profile.village)
+    })
+
+    kept_groups_stay =
+      tx.keeps_rule("a group is never removed, and is in a listed village", groups_stay)
+    proved require kept_groups_stay
 
     // Open trips were planned by these.
     labels_are_fixed = notes.all_changes(before.notes, (_, was, now) => {
       was is none or (now?.label == was?.label and now?.bytes == was?.bytes)
     })
 
-    tx.guard_rule("a note is never removed, and keeps its label and size", labels_are_fixed)
+    kept_labels_are_fixed =
+      tx.keeps_rule("a note is never removed, and keeps its label and size", labels_are_fixed)
+    proved require kept_labels_are_fixed
 
     only_own_trips = trips.all_changes(before.trips, (_, was, now) => {
       (was else now) is some(trip) and access.acts_for(tx, trip.officer)
     })
 
-    tx.guard_rule("only its officer or a coordinator changes a trip", only_own_trips)
+    kept_only_own_trips =
+      tx.keeps_rule("only its officer or a coordinator changes a trip", only_own_trips)
+    proved require kept_only_own_trips
 
     trips_only_close = trips.all_changes(before.trips, (_, was, now) => {
       trip = was else return true
       trip.closed_at is none and now == Trip { ..trip, closed_at: tx.now }
     })
 
-    tx.guard_rule("the only change to a trip is that it closes", trips_only_close)
-    tx.guard_rule("a visit never changes", visits.all_old_rows(before.visits, _ => false))
+    kept_trips_only_close =
+      tx.keeps_rule("the only change to a trip is that it closes", trips_only_close)
+    proved require kept_trips_only_close
+
+    visits_are_fixed = visits.all_old_rows(before.visits, _ => false)
+    kept_visits_are_fixed = tx.keeps_rule("a visit never changes", visits_are_fixed)
+    proved require kept_visits_are_fixed
 
     receipts_are_fixed = receipts.all_old_rows(before.receipts, _ => false)
-    tx.guard_rule("a receipt is never changed or removed", receipts_are_fixed)
+    kept_receipts_are_fixed =
+      tx.keeps_rule("a receipt is never changed or removed", receipts_are_fixed)
+    proved require kept_receipts_are_fixed
 
     receipts_are_due = receipts.all_changes(before.receipts, ((group, note, trip), _, _) => {
       before.due_date(trip, group, note) is not none
     })
 
-    tx.guard_rule("a receipt is for a note that its trip had for that group", receipts_are_due)
+    kept_receipts_are_due =
+      tx.keeps_rule("a receipt is for a note that its trip had for that group", receipts_are_due)
+    proved require kept_receipts_are_due
 
     only_own_receipts = receipts.all_changes(before.receipts, ((_, _, trip), _, _) => {
       before.officer_of(trip) is some(officer) and access.acts_for(tx, officer)
     })
 
-    tx.guard_rule("only its officer or a coordinator hands in a trip's receipts", only_own_receipts)
+    kept_only_own_receipts = tx.keeps_rule(
+      "only its officer or a coordinator hands in a trip's receipts",
+      only_own_receipts,
+    )
+    proved require kept_only_own_receipts
   }
 }

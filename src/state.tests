@@ -1,0 +1,59 @@
+// These tests break each rule in `State.rules` on purpose. The routes never do, so nothing else
+// would notice if a rule were weakened.
+const today = Date { year: 1970, month: 1, day: 1 }
+const receipt = Receipt { delivered_on: today, recorded_at: Moment.epoch() }
+
+// Okello's open trip "t" has notes "a" and "b" for group "g", and a receipt for "a".
+fn sample_state() -> State {
+  var state = State {}
+  state.villages.insert("v", Village { name: "Kasana" })
+  state.groups.insert("g", Group {
+    profile: Profile { name: "G", village: "v", languages: ["lug"] },
+  })
+
+  label = Label { language: "lug", topic: "wax", useful_from: today, useful_until: today }
+  state.notes.insert("a", Note { label, bytes: 1, media_type: "", uploaded_by: "", audio: none })
+
+  route: Route = [Stop { village: "v", date: today }]
+  trip = Trip { officer: "okello", route, load: Load(9), planned_at: Moment.epoch() }
+  state.trips.insert("t", trip)
+  state.trips.insert("closed", Trip { ..trip, closed_at: Moment.epoch() })
+  state.visits.insert(("t", "g"), Visit { village: "v", date: today, notes: Set.of(["a", "b"]) })
+  state.receipts.insert(("g", "a", "t"), receipt)
+  state
+}
+
+fn is_allowed(user_id: Str, make_edit: fn(edit State)) -> Bool {
+  before = sample_state()
+  var after = copy before, tx = saved_state.fake_tx(user_id, Moment.epoch())
+  make_edit(edit after)
+  saved_state.run_rules(before, after, edit tx)
+  tx.broken_rule is none
+}
+
+fn may_edit_trip(user_id: Str, id: Str, make_edit: fn(edit Trip)) -> Bool {
+  is_allowed(user_id, state => { _ = state.trips.update(id, make_edit) })
+}
+
+test "what trips refer to stays" {
+  expect not is_allowed("okello", state => state.villages.remove("v"))
+  expect not is_allowed("okello", state => state.groups.remove("g"))
+  expect not is_allowed("okello", state => state.notes.remove("a"))
+  expect not is_allowed("okello", state => state.visits.remove(("t", "g")))
+  expect not is_allowed("okello", state => { _ = state.notes.update("a", note => note.bytes = 2) })
+}
+
+test "a trip can only be closed, and not by another officer" {
+  expect may_edit_trip("okello", "t", trip => trip.closed_at = Moment.epoch())
+  expect not may_edit_trip("amina", "t", trip => trip.closed_at = Moment.epoch())
+  expect not may_edit_trip("okello", "t", trip => trip.load = Load(1))
+  expect not may_edit_trip("okello", "closed", trip => trip.closed_at = none)
+  expect not is_allowed("okello", state => state.trips.remove("t"))
+}
+
+test "a receipt comes from its trip's officer, is for an assigned note, and stays" {
+  expect is_allowed("okello", state => state.receipts.insert(("g", "b", "t"), receipt))
+  expect not is_allowed("amina", state => state.receipts.insert(("g", "b", "t"), receipt))
+  expect not is_allowed("okello", state => state.receipts.insert(("g", "c", "t"), receipt))
+  expect not is_allowed("okello", state => state.receipts.remove(("g", "a", "t")))
+}
