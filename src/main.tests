@@ -1,5 +1,6 @@
 // These tests find every route by themselves. If one can't make a request work, send that route
 // one in `set_up`.
+import json
 import server/access_test { Customer }
 import server/request_search
 import server/scenarios
@@ -10,7 +11,11 @@ import ./scenes {
 
 fn set_up(name: Str) -> Customer {
   grace = coordinator()
-  (officer, spare) = (new_officer(grace, name), log_in(name))
+  password = "{name} password"
+  change = json.object().put("old_password", password).put("password", password).finish()
+  expect new_officer(grace, name).put("/me/password", change).status() == 200
+
+  (officer, spare) = (log_in(name), log_in(name))
   village = add_village(grace, "{name} village")
   group = add_group(grace, village, ["lug"])
   note = add_note(officer, "{name} advice")
