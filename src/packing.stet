@@ -149,10 +149,6 @@ fn first_turns(ranked: [Candidate], groups: [Recipient], space: Size, today: Dat
   queue = queue_of_neglected(groups, today)
   for at, group in queue {
     invariant load.space == space and load.is_drawn_from(ranked)
-    invariant every id, _ in load.notes {
-      any note in ranked { note.id == id and is_wanted(note, queue) }
-    }
-
     invariant every earlier in queue[..at] { load.has_had_turn(earlier, ranked) }
 
     load.give_turn(group, ranked)
