@@ -65,6 +65,12 @@ pub fn plan_trip(client: TestClient, stops: [(Text, Text)], free_bytes: Int = 10
 
 data SentStop is json.Json { village: Text, date: Text }
 
+// The notes that a trip's manifest says to copy, in the order that they were chosen.
+pub fn loaded(client: TestClient, trip: Str) -> List<Text> {
+  manifest = json.parse(client.get("/trips/{trip}/manifest").body)
+  manifest.at("load").items().map(note => note.at("id").decode<Text>())
+}
+
 // The notes that a trip's manifest lists for a group, with that status.
 pub fn assigned(client: TestClient, trip: Str, group: Str, status: Str = "pending") -> List<Text> {
   manifest = json.parse(client.get("/trips/{trip}/manifest").body)
