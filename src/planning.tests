@@ -1,4 +1,5 @@
-import server/scenarios { day, move_clock }
+import json
+import server/scenarios { TestClient, day, move_clock }
 import ./scenes {
   add_group, add_note, add_village, assigned, close_trip, created_id, loaded, send_receipts,
   set_up_district, with_server,
@@ -127,6 +128,181 @@ test "after any trips, receipts and closings, just the eligible notes go out" (s
           model.trips[at].is_open = false
         }
       }
+    }
+  })
+}
+
+// The test above has room for every note, and no time passes. In this one, notes compete for space
+// and expire, and groups wait, move and change their languages. The values are few, so that sizes,
+// dates and waits often tie. Days are counted from the scene's first.
+type Speech = lug | ach | teo
+type Bytes = Int where 1 <= it <= 4
+type Room = Int where 0 <= it <= 9
+type Pick = Int where 0 <= it <= 11
+
+table Span  | days: Int {
+  zero      | 0
+  one       | 1
+  not_quite | 29
+  a_month   | 30
+  a_year    | 365
+}
+
+type Event =
+  | upload(Speech, Bytes, lasts: Span, by: Pick?)
+  | withdraw(Pick)
+  | correct(Pick, village: Which, speaks: (Speech, Speech), is_active: Bool)
+  | wait(Span)
+  | travel(first: (Which, Span), second: (Which, Span), Room, receipts: [Pick; 2])
+
+type Events = List<Event> where it.size <= 16
+
+data KnownNote { id: Text, speech: Speech, bytes: Int, until: Int, by: Text?, is_withdrawn: Bool }
+
+data KnownGroup {
+  id: Text,
+  village: Int,
+  speaks: List<Speech>,
+  is_active: Bool = true,
+  received: List<Text> = [],
+  last_served: Int? = none,
+}
+
+// The model, written from NOTES.md. Its groups are in the order that they were listed, and its
+// notes in the order that they were uploaded. A stop is a village's position and a day.
+data Region {
+  villages: List<Text>,
+  groups: List<KnownGroup> = [],
+  notes: List<KnownNote> = [],
+  today: Int = 0,
+}
+
+fn KnownGroup.wants(self, note: KnownNote, stops: [(Int, Int)]) -> Bool {
+  @is_active
+    and not note.is_withdrawn
+    and @speaks.has(note.speech)
+    and note.by != @id
+    and not @received.has(note.id)
+    and stops.any(((village, on)) => village == @village and on <= note.until)
+}
+
+// Scans for the best note that fits and that one of `among` wants. 12 is a multiple of every size.
+fn Region.best(
+  self,
+  stops: [(Int, Int)],
+  room: Int,
+  chosen: [KnownNote],
+  among: [KnownGroup],
+) -> KnownNote? {
+  left = room - chosen.sum(note => note.bytes)
+  @notes
+    .filter(note => not chosen.has(note) and note.bytes <= left)
+    .filter(note => among.any(group => group.wants(note, stops)))
+    .min_by(
+      note => (-@groups.count(group => group.wants(note, stops)) * 12 / note.bytes, note.until)
+    )
+}
+
+fn Region.expected_load(self, stops: [(Int, Int)], room: Int) -> List<KnownNote> {
+  var chosen = List<KnownNote>()
+  for group in @groups.sorted_by(group => group.last_served else -1) {
+    if group.last_served is some(served) and @today - served < 30 { continue }
+    if chosen.any(note => group.wants(note, stops)) { continue }
+    if @best(stops, room, chosen, [group]) is some(note) { chosen.push(note) }
+  }
+
+  while @best(stops, room, chosen, @groups) is some(note) { chosen.push(note) }
+  chosen
+}
+
+fn date_of(day_of_scene: Int) -> Text {
+  "{Date { year: 2027, month: 3, day: 1 }.plus_days(day_of_scene) else panic("it's in range")}"
+}
+
+// Makes a whole trip, and compares its manifest with the model's.
+fn Region.travel(edit self, grace: TestClient, stops: [(Int, Int)], room: Int, receipts: [Pick]) {
+  route = stops.map(((village, on)) => (copy @villages[village], date_of(on)))
+  trip = created_id(scenes.plan_trip(grace, route, room))
+  load = @expected_load(stops, room)
+  expect loaded(grace, trip) == load.map(note => note.id)
+
+  var deliveries = List<(Int, Text)>()
+  for at, group in @groups {
+    if not group.is_active or stops.all(stop => stop.0 != group.village) { continue }
+    due = load.filter(note => group.wants(note, stops)).map(note => note.id).sorted()
+    expect assigned(grace, trip, group.id).sorted() == due
+    for note in due { deliveries.push((at, note)) }
+  }
+
+  for pick in receipts {
+    if deliveries.is_empty() { break }
+    (at, note) = deliveries[pick % deliveries.size]
+    expect send_receipts(grace, trip, @groups[at].id, [note]).status() == 204
+    @groups[at].received.push(note)
+    @groups[at].last_served = @today  // No stop is before today, so the receipt dates it.
+  }
+
+  close_trip(grace, trip)
+}
+
+fn Region.apply(edit self, edit grace: TestClient, event: Event) {
+  match event {
+    :upload(speech, bytes, lasts, maker) => {
+      (until, by) = (@today + lasts.days, maker.map(pick => @groups[pick % @groups.size].id))
+      path = "{scenes.upload_path(speech.name, date_of(until))}&recorded_by={by else ""}"
+      audio = List.filled(bytes, u8(@notes.size))
+      id = created_id(grace.call_with_bytes("POST", path, audio))
+      @notes.push(KnownNote { id, speech, bytes, until, by, is_withdrawn: false })
+    }
+    :withdraw(pick) => {
+      edit note = @notes[pick % @notes.size]
+      expect grace.delete("/notes/{note.id}").status() == 204
+      note.is_withdrawn = true
+    }
+    :correct(pick, village, (first, second), is_active) => {
+      edit group = @groups[pick % @groups.size]
+      group = KnownGroup { ..group, village, speaks: [first, second], is_active }
+      patch = json.object()
+        .put("village", @villages[village])
+        .put("languages", group.speaks.map(speech => "{speech.name}"))
+        .put("is_active", is_active)
+      expect grace.patch("/groups/{group.id}", patch.finish()).status() == 200
+    }
+    :wait(span) => {
+      move_clock(day * span.days)
+      @today += span.days
+      grace = scenes.coordinator()  // The last session may have expired.
+    }
+    :travel(first, second, room, receipts) => {
+      stops = [first, second].map(((village, ahead)) => (Int(village), @today + ahead.days))
+      @travel(grace, stops, room, receipts)
+    }
+  }
+}
+
+test "whatever happens over the months, each load is the one that a slow model packs" (
+  events: Events,
+) with scenarios {
+  set_time_limit(5m)
+  with_server(() => {
+    var grace = scenes.coordinator()
+    var region = Region { villages: [add_village(grace, "Kasana"), add_village(grace, "Pabbo")] }
+    for at, speech in [Speech.lug, :ach, :teo, :lug] {
+      id = add_group(grace, region.villages[at % 2], [speech.name])
+      region.groups.push(KnownGroup { id, village: at % 2, speaks: [speech] })
+    }
+
+    for speech in Speech.all {
+      for bytes in 2..=4 {
+        region.apply(edit grace, :upload(speech, bytes, :a_year, none))
+      }
+    }
+
+    for event in events {
+      region.apply(edit grace, event)
+
+      // A trip with room for everything, and no receipts, shows the whole order after each event.
+      region.travel(grace, [(1, region.today), (0, region.today)], 1000, [])
     }
   })
 }
