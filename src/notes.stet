@@ -60,7 +60,8 @@ fn check_upload(state: State, tx: Tx, label: Label) {
     _ = error.check_field("recorded_by", state.groups.get(group), "isn't a group's id")
   }
 
-  if state.notes.all_by(it => it.offered_until).from(today).count() >= max_current_notes {
+  current = state.notes.all_by(it => it.offered_until).from(today.day_number())
+  if current.count() >= max_current_notes {
     fail error.conflict("there are too many current notes", code: "too_many_notes")
   }
 }

@@ -4,6 +4,7 @@ import time { Date }
 import server/saved_state { Tx }
 import ./calendar
 import ./packing { Candidate, Recipient }
+import ./promises { has_received, is_assigned, is_covered, is_open }
 import ./state { Route, State, Stop, Trip, Visit }
 
 // Each of these is compared with every current note while other writers wait.
@@ -60,14 +61,17 @@ fn check_route(state: State, route: [Stop], today: Date) {
 
 // The notes that haven't expired or been withdrawn.
 fn candidates(state: State, today: Date) -> List<Candidate> {
-  claim every found in result {
-    state.notes.row(found.id) is some(note)
-      and found.bytes == note.bytes
-      and found.language == note.label.language
-      and found.useful_until == note.label.useful_until
+  claim every found in result { describes_note(state, found) }
+  claim every id: Text {
+    if state.notes.row(id) is some(note)
+        and note.audio is not none
+        and today <= note.label.useful_until {
+      any found in result { found.id == id }
+    }
   }
 
-  state.notes.all_by(it => it.offered_until).from(today).to_list().map(((id, note)) => Candidate {
+  current = state.notes.all_by(it => it.offered_until).from(today.day_number())
+  current.to_list().map(((id, note)) => Candidate {
     id,
     bytes: note.bytes,
     language: note.label.language,
@@ -82,6 +86,10 @@ fn arrival_at(route: [Stop], village: Str) -> Date? {
     any stop in route { stop.village == village and stop.date == date }
   }
 
+  claim every stop in route {
+    if stop.village == village { result is some(date) and date <= stop.date }
+  }
+
   route.filter(stop => stop.village == village).min_by(stop => stop.date)?.date
 }
 
@@ -92,10 +100,29 @@ fn recipients(state: State, route: [Stop]) -> List<Recipient> {
     every recipient in result { describes_group(state, route, recipient) }
   }
 
+  claim if succeeds {
+    every stop in route { has_groups_of(state, stop.village, result) }
+  }
+
+  claim if succeeds {
+    every at in 1..result.size { result[at - 1].id <= result[at].id }
+  }
+
   var found = List<Recipient>()
-  for village in Set.of(route.map(stop => stop.village)) {
+  villages = Set.of(route.map(stop => stop.village)).keys()
+  for done, village in villages {
+    invariant every recipient in found { describes_group(state, route, recipient) }
+    invariant every earlier in villages[..done] { has_groups_of(state, earlier, found) }
+
     arrival = arrival_at(route, village) else panic("the village came from the route")
-    for (id, group) in state.groups.all_with_key(it => it.active_in, village).to_list() {
+    groups = state.groups.all_with_key(it => it.active_in, village).to_list()
+    for at, (id, group) in groups {
+      invariant every recipient in found { describes_group(state, route, recipient) }
+      invariant every earlier in villages[..done] { has_groups_of(state, earlier, found) }
+      invariant every row in groups[..at] {
+        any recipient in found { recipient.id == row.0 }
+      }
+
       error.check(
         found.size < max_groups_on_route,
         "the route has too many groups",
@@ -115,23 +142,72 @@ fn recipients(state: State, route: [Stop]) -> List<Recipient> {
   found.sorted_by(group => group.id)
 }
 
+fn received_notes(state: State, group: Str) -> Set<Text> {
+  claim every note: Text { result.has(note) == has_received(state, group, note) }
+
+  receipts = state.receipts.all().under(group).keys()
+  var received = Set<Text>()
+  for at, (_, note, _) in receipts {
+    invariant every id: Text {
+      received.has(id) == any key in receipts[..at] { key.1 == id }
+    }
+
+    received.add(note)
+  }
+
+  prove every key in receipts { state.receipts.row((group, key.1, key.2)) is not none }
+  prove every note: Text {
+    every trip: Text {
+      if state.receipts.row((group, note, trip)) is not none { receipts.has((group, note, trip)) }
+    }
+  }
+
+  received
+}
+
 // The notes that this group has received, or that an open trip is bringing it.
 fn covered_notes(state: State, group: Str) -> Set<Text> {
-  var covered = Set<Text>()
-  for (_, note, _) in state.receipts.all().under(group).keys() { covered.add(note) }
-  for trip in state.trips.all_by(it => it.open_for).keys() {
+  claim every note: Text { result.has(note) == is_covered(state, group, note) }
+
+  var covered = received_notes(state, group)
+  open_trips = state.trips.all_by(it => it.open_for).keys()
+  prove every trip: Text { open_trips.has(trip) == is_open(state, trip) }
+  for at, trip in open_trips {
+    invariant every note: Text {
+      covered.has(note)
+        == (has_received(state, group, note)
+          or any earlier in open_trips[..at] { is_assigned(state, earlier, group, note) })
+    }
+
     if state.visits.get((trip, group)) is some(visit) { covered.add_all(visit.notes) }
   }
 
   covered
 }
 
+spec fn describes_note(state: State, found: Candidate) -> Bool {
+  state.notes.row(found.id) is some(note)
+    and note.audio is not none
+    and found.bytes == note.bytes
+    and found.language == note.label.language
+    and found.useful_until == note.label.useful_until
+    and found.recorded_by == note.label.recorded_by
+}
+
 spec fn describes_group(state: State, route: [Stop], recipient: Recipient) -> Bool {
   state.groups.row(recipient.id) is some(group)
+    and group.profile.is_active
     and recipient.languages == group.profile.languages
     and recipient.village == group.profile.village
-    and any stop in route {
+    and recipient.last_served == state.last_served(recipient.id)
+    and (any stop in route {
       stop.village == recipient.village and stop.date == recipient.arrival
+    })
+    and (every stop in route {
+      if stop.village == recipient.village { recipient.arrival <= stop.date }
+    })
+    and every note: Text {
+      recipient.covered.has(note) == is_covered(state, recipient.id, note)
     }
 }
 
@@ -145,4 +221,14 @@ spec fn is_sound(state: State, group_id: Str, route: [Stop], visit: Visit) -> Bo
         and group.profile.languages.has(note.label.language)
         and visit.date <= note.label.useful_until
     }
+}
+
+spec fn has_groups_of(state: State, village: Text, found: [Recipient]) -> Bool {
+  every id: Text {
+    if state.groups.row(id) is some(group)
+        and group.profile.is_active
+        and group.profile.village == village {
+      any recipient in found { recipient.id == id }
+    }
+  }
 }

@@ -56,13 +56,14 @@ pub data Note {
   audio: attachments.File?,
 }
 
-pub data NoteIndexes { sha256: store.Index<Text>, offered_until: store.Index<Date> }
+// `offered_until` has day numbers, since a proof can't tell which rows are in a range of dates.
+pub data NoteIndexes { sha256: store.Index<Text>, offered_until: store.Index<Int> }
 
 pub NoteIndexes is store.Indexes<Text, Note> {
   fn add_keys(edit self, _id: Text, note: Note) {
     audio = note.audio else return
     @sha256.add_unique(audio.sha256)  // Otherwise a phone could carry one recording twice.
-    @offered_until.add(note.label.useful_until)
+    @offered_until.add(note.label.useful_until.day_number())
   }
 }
 
@@ -123,6 +124,16 @@ pub fn State.due_date(self, trip: Str, group: Str, note: Str) -> Date? {
 }
 
 pub fn State.last_served(self, group: Str) -> Date? {
+  claim every key: ReceiptKey {
+    if key.0 == group and @receipts.row(key) is some(receipt) {
+      result is some(date) and receipt.delivered_on <= date
+    }
+  }
+
+  claim if result is some(date) {
+    any key: ReceiptKey { key.0 == group and @receipts.row(key)?.delivered_on == date }
+  }
+
   latest = @receipts.all_by(it => it.group_and_date).under(group).reversed().limit(1).values()
   latest.first()?.delivered_on
 }
