@@ -3,8 +3,8 @@ import error
 import time { Date }
 import server/saved_state { Tx }
 import ./calendar
-import ./packing { Candidate, Recipient }
-import ./promises { has_received, is_assigned, is_covered, is_open }
+import ./packing { Candidate, Load, Recipient }
+import ./promises { has_received, is_assigned, is_covered, is_eligible, is_open }
 import ./state { Route, State, Stop, Trip, Visit }
 
 // Each of these is compared with every current note while other writers wait.
@@ -18,6 +18,8 @@ pub fn plan_trip(edit state: State, edit tx: Tx, route: Route, free_bytes: Size)
       and every note, bytes in trip.load.notes { state.notes.row(note)?.bytes == bytes }
   }
 
+  claim if succeeds { promises.assigns_only_eligible(old state, state) }
+
   today = calendar.date_at(tx.now)
   check_route(state, route, today)
   if state.trips.count_by(it => it.open_for, tx.user_id) > 0 {
@@ -27,18 +29,56 @@ pub fn plan_trip(edit state: State, edit tx: Tx, route: Route, free_bytes: Size)
   (notes, groups) = (candidates(state, today), recipients(state, route))
   load = packing.pack(notes, groups, free_bytes, today)
   id = tx.new_id()
-  for group in groups {
+  prove every group in groups {
+    every note in notes {
+      group.can_use(note) == is_eligible(state, route, group.id, note.id)
+    }
+  }
+
+  save_plan(
+    edit state,
+    id,
+    Trip { officer: tx.user_id, route, load, planned_at: tx.now },
+    notes,
+    groups,
+  )
+  id
+}
+
+fn save_plan(
+  edit state: State,
+  id: Text,
+  take trip: Trip,
+  notes: [Candidate],
+  groups: [Recipient],
+) {
+  proved require every note in notes { describes_note(state, note) }
+  proved require every group in groups { describes_group(state, trip.route, group) }
+  claim (old state).trips.row(id) is none and identical(state.trips.row(id), some(old trip))
+  claim state.trips.differs_only_at(old state.trips, id)
+  claim every other: Text, group: Text, note: Text {
+    is_assigned(state, other, group, note)
+      == (is_assigned(old state, other, group, note)
+        or (other == id and hands_over((old trip).load, notes, groups, group, note)))
+  }
+
+  for at, group in groups {
+    invariant every other: Text, group_id: Text, note: Text {
+      is_assigned(state, other, group_id, note)
+        == (is_assigned(old state, other, group_id, note)
+          or (other == id and hands_over(trip.load, notes, groups[..at], group_id, note)))
+    }
+
     visit = Visit {
       village: group.village,
       date: group.arrival,
-      notes: load.notes_for(group, notes),
+      notes: trip.load.notes_for(group, notes),
     }
 
-    add_visit(edit state, (id, group.id), route, visit)
+    add_visit(edit state, (id, group.id), trip.route, visit)
   }
 
-  state.trips.insert(id, Trip { officer: tx.user_id, route, load, planned_at: tx.now })
-  id
+  state.trips.insert(id, trip)
 }
 
 // Every visit is saved here, so none has a note that its group can't understand or gets too late.
@@ -230,5 +270,17 @@ spec fn has_groups_of(state: State, village: Text, found: [Recipient]) -> Bool {
         and group.profile.village == village {
       any recipient in found { recipient.id == id }
     }
+  }
+}
+
+spec fn hands_over(
+  load: Load,
+  notes: [Candidate],
+  groups: [Recipient],
+  group_id: Text,
+  note_id: Text,
+) -> Bool {
+  load.notes.has(note_id) and any group in groups {
+    group.id == group_id and any note in notes { note.id == note_id and group.can_use(note) }
   }
 }

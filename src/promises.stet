@@ -1,6 +1,6 @@
 // What the service promises about its plans, in terms of the saved rows. Only proofs use this. It
 // calls none of the planner's code and reads no index, so that a slip there can't also be here.
-import ./state { State }
+import ./state { State, Stop }
 
 pub spec fn is_assigned(state: State, trip: Text, group: Text, note: Text) -> Bool {
   state.visits.row((trip, group)) is some(visit) and visit.notes.has(note)
@@ -14,12 +14,57 @@ pub spec fn has_received(state: State, group: Text, note: Text) -> Bool {
   any trip: Text { state.receipts.row((group, note, trip)) is not none }
 }
 
-pub spec fn is_on_its_way(state: State, group: Text, note: Text) -> Bool {
-  any trip: Text {
-    is_open(state, trip) and is_assigned(state, trip, group, note)
-  }
+pub spec fn is_bringing(state: State, trip: Text, group: Text, note: Text) -> Bool {
+  is_open(state, trip) and is_assigned(state, trip, group, note)
 }
 
 pub spec fn is_covered(state: State, group: Text, note: Text) -> Bool {
-  has_received(state, group, note) or is_on_its_way(state, group, note)
+  has_received(state, group, note) or any trip: Text { is_bringing(state, trip, group, note) }
 }
+
+// Whether a trip on this route could usefully bring the note to a group that lacked it.
+pub spec fn suits(state: State, route: [Stop], group_id: Text, note_id: Text) -> Bool {
+  state.groups.row(group_id) is some(group)
+    and state.notes.row(note_id) is some(note)
+    and group.profile.is_active
+    and note.audio is not none
+    and note.label.recorded_by != group_id
+    and group.profile.languages.has(note.label.language)
+    and any stop in route {
+      stop.village == group.profile.village and stop.date <= note.label.useful_until
+    }
+}
+
+pub spec fn is_eligible(state: State, route: [Stop], group: Text, note: Text) -> Bool {
+  suits(state, route, group, note) and not is_covered(state, group, note)
+}
+
+// A change assigns a note only as part of a new trip that has it on the phone, and only to a group
+// for which it was eligible.
+pub spec fn assigns_only_eligible(before: State, after: State) -> Bool {
+  every trip: Text, group: Text, note: Text {
+    if is_assigned(after, trip, group, note) and not is_assigned(before, trip, group, note) {
+      before.trips.row(trip) is none
+        and after.trips.row(trip) is some(row)
+        and row.load.notes.has(note)
+        and is_eligible(before, row.route, group, note)
+    }
+  }
+}
+
+// An officer is never asked to hand over a note that isn't on their phone, and two officers are
+// never on their way to one group with the same note.
+pub spec fn is_valid(state: State) -> Bool {
+  (every trip: Text, group: Text, note: Text {
+    if is_assigned(state, trip, group, note) {
+      state.trips.row(trip) is some(row) and row.load.notes.has(note)
+    }
+  })
+    and every trip: Text, other: Text, group: Text, note: Text {
+      if is_bringing(state, trip, group, note) and is_bringing(state, other, group, note) {
+        trip == other
+      }
+    }
+}
+
+pub proof fn a_new_store_is_valid() { claim is_valid(State {}) }

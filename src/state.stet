@@ -7,6 +7,7 @@ import server/saved_state { Tx }
 import server/store
 import ./access
 import ./packing { Language, Load, NoteSize }
+import ./promises
 
 pub type Name = Text
   where it.size <= 200 and not unicode.trim(it).is_empty(),
@@ -212,5 +213,11 @@ pub State is saved_state.Stored {
       only_own_receipts,
     )
     proved require kept_only_own_receipts
+
+    // These are about rows that a change may not have read, so they're proved and never run.
+    if not tx.skips_proof {
+      proved require promises.assigns_only_eligible(before, after)
+      proved require if promises.is_valid(before) { promises.is_valid(after) }
+    }
   }
 }
