@@ -13,12 +13,18 @@ const max_groups_on_route = 100
 // Returns the new trip's id.
 pub fn plan_trip(edit state: State, edit tx: Tx, route: Route, free_bytes: Size) -> Text {
   claim if succeeds {
-    state.trips.row(result) is some(trip)
+    promises.added_trip(old state, state, result) is some(trip)
+      and trip.officer == tx.user_id
+      and trip.closed_at is none
+      and trip.route == route
+      and trip.load.space == free_bytes
       and trip.load.notes.values().sum() <= free_bytes
       and every note, bytes in trip.load.notes { state.notes.row(note)?.bytes == bytes }
   }
 
   claim if succeeds { promises.assigns_only_eligible(old state, state) }
+  claim if succeeds { promises.assigns_all_that_fit(old state, state) }
+  claim if succeeds { promises.loads_only_assigned(old state, state) }
 
   today = calendar.date_at(tx.now)
   check_route(state, route, today)
@@ -29,19 +35,22 @@ pub fn plan_trip(edit state: State, edit tx: Tx, route: Route, free_bytes: Size)
   (notes, groups) = (candidates(state, today), recipients(state, route))
   load = packing.pack(notes, groups, free_bytes, today)
   id = tx.new_id()
+
+  // The packer was given every eligible pair, and judged each as the saved rows do.
+  prove every group_id: Text, note_id: Text {
+    if is_eligible(state, route, group_id, note_id) {
+      (any group in groups { group.id == group_id }) and any note in notes { note.id == note_id }
+    }
+  }
+
   prove every group in groups {
     every note in notes {
       group.can_use(note) == is_eligible(state, route, group.id, note.id)
     }
   }
 
-  save_plan(
-    edit state,
-    id,
-    Trip { officer: tx.user_id, route, load, planned_at: tx.now },
-    notes,
-    groups,
-  )
+  trip = Trip { officer: tx.user_id, route, load, planned_at: tx.now }
+  save_plan(edit state, id, trip, notes, groups)
   id
 }
 
@@ -89,6 +98,10 @@ fn add_visit(edit state: State, key: (Text, Text), route: [Stop], take visit: Vi
 }
 
 fn check_route(state: State, route: [Stop], today: Date) {
+  claim succeeds == every stop in route {
+    state.villages.row(stop.village) is not none and today <= stop.date
+  }
+
   for at, stop in route {
     _ = error.check_field(
       "route[{at}].village",

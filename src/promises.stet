@@ -1,6 +1,6 @@
 // What the service promises about its plans, in terms of the saved rows. Only proofs use this. It
 // calls none of the planner's code and reads no index, so that a slip there can't also be here.
-import ./state { State, Stop }
+import ./state { State, Stop, Trip }
 
 pub spec fn is_assigned(state: State, trip: Text, group: Text, note: Text) -> Bool {
   state.visits.row((trip, group)) is some(visit) and visit.notes.has(note)
@@ -39,15 +39,44 @@ pub spec fn is_eligible(state: State, route: [Stop], group: Text, note: Text) ->
   suits(state, route, group, note) and not is_covered(state, group, note)
 }
 
+pub spec fn added_trip(before: State, after: State, trip: Text) -> Trip? {
+  if before.trips.row(trip) is none { after.trips.row(trip) } else { none }
+}
+
 // A change assigns a note only as part of a new trip that has it on the phone, and only to a group
 // for which it was eligible.
 pub spec fn assigns_only_eligible(before: State, after: State) -> Bool {
   every trip: Text, group: Text, note: Text {
     if is_assigned(after, trip, group, note) and not is_assigned(before, trip, group, note) {
-      before.trips.row(trip) is none
-        and after.trips.row(trip) is some(row)
+      added_trip(before, after, trip) is some(row)
         and row.load.notes.has(note)
         and is_eligible(before, row.route, group, note)
+    }
+  }
+}
+
+// A new trip brings each group every note that's eligible, except those that no longer fit.
+pub spec fn assigns_all_that_fit(before: State, after: State) -> Bool {
+  every trip: Text, group: Text, note: Text {
+    if added_trip(before, after, trip) is some(row)
+        and is_eligible(before, row.route, group, note) {
+      if row.load.notes.has(note) {
+        is_assigned(after, trip, group, note)
+      } else {
+        before.notes.row(note) is some(left_out) and row.load.used + left_out.bytes > row.load.space
+      }
+    }
+  }
+}
+
+// Each note on a new trip's phone counts at its stored size, and is for some group.
+pub spec fn loads_only_assigned(before: State, after: State) -> Bool {
+  every trip: Text {
+    if added_trip(before, after, trip) is some(row) {
+      every note, bytes in row.load.notes {
+        before.notes.row(note)?.bytes == bytes
+          and any group: Text { is_assigned(after, trip, group, note) }
+      }
     }
   }
 }

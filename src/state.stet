@@ -217,6 +217,8 @@ pub State is saved_state.Stored {
     // These are about rows that a change may not have read, so they're proved and never run.
     if not tx.skips_proof {
       proved require promises.assigns_only_eligible(before, after)
+      proved require promises.assigns_all_that_fit(before, after)
+      proved require promises.loads_only_assigned(before, after)
       proved require if promises.is_valid(before) { promises.is_valid(after) }
     }
   }
