@@ -81,6 +81,15 @@ pub spec fn loads_only_assigned(before: State, after: State) -> Bool {
   }
 }
 
+// Once a trip has closed, only a receipt keeps one of its notes from going to that group again.
+pub spec fn closing_frees_notes(before: State, after: State) -> Bool {
+  every trip: Text, group: Text, note: Text {
+    if is_bringing(before, trip, group, note) and not is_open(after, trip) {
+      is_covered(after, group, note) == has_received(after, group, note)
+    }
+  }
+}
+
 // An officer is never asked to hand over a note that isn't on their phone, and two officers are
 // never on their way to one group with the same note.
 pub spec fn is_valid(state: State) -> Bool {

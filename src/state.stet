@@ -220,6 +220,7 @@ pub State is saved_state.Stored {
       proved require promises.assigns_all_that_fit(before, after)
       proved require promises.loads_only_assigned(before, after)
       proved require if promises.is_valid(before) { promises.is_valid(after) }
+      proved require if promises.is_valid(before) { promises.closing_frees_notes(before, after) }
     }
   }
 }

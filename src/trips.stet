@@ -3,11 +3,13 @@ import error
 import json { Json }
 import time { Date }
 import server/http { Request, Response }
+import server/saved_state { Tx }
 import server/verbs { Verbs }
 import ./access { Officer }
 import ./notes { NoteView }
 import ./paging { Page, PageSize }
 import ./planning
+import ./promises
 import ./state { database, Route, State, Stop, Trip, Visit }
 
 pub fn add_routes(edit router: http.Router<Text>) {
@@ -82,18 +84,34 @@ fn list(_: Officer, request: Request, search: Search) -> Page<TripView> {
   })
 }
 
-// Only an open trip holds its notes, so this frees those that have no receipt.
 fn close(caller: Officer, request: Request, id: Str) -> Response {
   database.write(request, caller, (state, tx) => {
-    var trip = error.found(state.trips.get(id))
-    access.check_acts_for(tx, trip.officer)
-    if trip.closed_at is none {
-      trip.closed_at = tx.now
-      state.trips.put(id, trip)
-    }
-
-    http.json_of(200, view(id, trip))
+    close_trip(edit state, tx, id)
+    http.json_of(200, find_view(state, id))
   })
+}
+
+fn close_trip(edit state: State, tx: Tx, id: Text) {
+  claim succeeds == ((old state).trips.row(id) is some(trip) and access.acts_for(tx, trip.officer))
+  claim if succeeds { not promises.is_open(state, id) }
+
+  // Whatever the trip was bringing without a receipt is eligible again, on any route that it suits.
+  claim if succeeds and promises.is_valid(old state) {
+    every route: Route, group: Text, note: Text {
+      if promises.is_bringing(old state, id, group, note)
+          and not promises.has_received(old state, group, note)
+          and promises.suits(old state, route, group, note) {
+        promises.is_eligible(state, route, group, note)
+      }
+    }
+  }
+
+  var trip = error.found(state.trips.get(id))
+  access.check_acts_for(tx, trip.officer)
+  if trip.closed_at is none {
+    trip.closed_at = tx.now
+    state.trips.put(id, trip)
+  }
 }
 
 // All that an officer needs while offline: the notes to copy to the phone, and who gets which.
