@@ -11,6 +11,11 @@ pub type Coordinator = http.Staff<Text>
 
 // Whether this change may touch what belongs to that officer.
 pub fn acts_for(tx: Tx, officer: Str) -> Bool {
+  // The routes and the store's rules both call this, so the rules alone wouldn't notice a slip
+  // here.
+  claim if tx.role == 0 { result == (tx.user_id == officer) }
+  claim if tx.role == coordinator_role { result }
+
   tx.user_id == officer or tx.role >= coordinator_role
 }
 

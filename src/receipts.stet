@@ -3,10 +3,12 @@ import error
 import json { Json }
 import time { Date }
 import server/http { Request, Response }
+import server/saved_state { Tx }
 import server/verbs { Verbs }
 import ./access { Officer }
 import ./calendar
 import ./paging { Page, PageQuery }
+import ./promises
 import ./state { database, Receipt, ReceiptKey, State }
 
 pub fn add_routes(edit router: http.Router<Text>) {
@@ -22,21 +24,49 @@ data Delivery { group: Text, note: Text }
 type Deliveries = List<Delivery> where it.size <= 5_000
 data Batch is Json { receipts: Deliveries }
 
-// A closed trip still takes receipts, since one that turns up late is no less true.
 fn hand_in(caller: Officer, request: Request, id: Str, batch: Batch) -> Response {
   database.write(request, caller, (state, tx) => {
-    access.check_acts_for(tx, error.found(state.officer_of(id)))
-    for at, delivery in batch.receipts {
-      due = error.check_field(
-        "receipts[{at}]",
-        state.due_date(id, delivery.group, delivery.note),
-        "isn't a note that this trip had for that group",
-      )
-      record(edit state, (delivery.group, delivery.note, id), due, tx.now)
-    }
-
+    settle(edit state, tx, id, batch.receipts)
     http.empty(204)
   })
+}
+
+// A closed trip still takes receipts, since one that turns up late is no less true.
+fn settle(edit state: State, tx: Tx, id: Text, deliveries: [Delivery]) {
+  claim succeeds
+    == ((old state).trips.row(id) is some(trip)
+      and access.acts_for(tx, trip.officer)
+      and every delivery in deliveries {
+        promises.is_assigned(old state, id, delivery.group, delivery.note)
+      })
+
+  // Each receipt of the batch is saved, and no other.
+  claim if succeeds {
+    every key: ReceiptKey {
+      has_receipt(state, key) == (has_receipt(old state, key) or is_listed(key, id, deliveries))
+    }
+  }
+
+  access.check_acts_for(tx, error.found(state.officer_of(id)))
+  for at, delivery in deliveries {
+    invariant every key: ReceiptKey {
+      has_receipt(state, key)
+        == (has_receipt(old state, key) or is_listed(key, id, deliveries[..at]))
+    }
+
+    due = error.check_field(
+      "receipts[{at}]",
+      state.due_date(id, delivery.group, delivery.note),
+      "isn't a note that this trip had for that group",
+    )
+    record(edit state, (delivery.group, delivery.note, id), due, tx.now)
+  }
+}
+
+spec fn has_receipt(state: State, key: ReceiptKey) -> Bool { state.receipts.row(key) is not none }
+
+spec fn is_listed(key: ReceiptKey, trip: Text, deliveries: [Delivery]) -> Bool {
+  any delivery in deliveries { key == (delivery.group, delivery.note, trip) }
 }
 
 // A receipt that's sent again changes nothing. One that comes back ahead of its stop is dated

@@ -115,10 +115,16 @@ pub type State {
 pub State is store.Tables
 
 // These two use `read`, since `get` would copy a large row for each receipt of a batch.
-pub fn State.officer_of(self, trip: Str) -> Text? { @trips.read(trip, row => row.officer) }
+pub fn State.officer_of(self, trip: Str) -> Text? {
+  claim result == @trips.row(trip)?.officer
+
+  @trips.read(trip, row => row.officer)
+}
 
 // The day on which the trip was to hand this note to this group, or none if it wasn't to.
 pub fn State.due_date(self, trip: Str, group: Str, note: Str) -> Date? {
+  claim (result is not none) == promises.is_assigned(self, trip, group, note)
+
   (is_assigned, date) =
     try @visits.read((trip, group), visit => (visit.notes.has(note), visit.date))
   if is_assigned { date } else { none }
