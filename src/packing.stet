@@ -2,6 +2,8 @@
 import time { Date }
 import server/store
 
+part proofs/packing
+
 pub const max_note_bytes = 50_000_000
 const neglected_after_days = 30
 
@@ -60,6 +62,14 @@ fn Load.has_room_for(self, note: Candidate) -> Bool { note.bytes <= @space - @us
 
 // Adds the note, unless it's already there or doesn't fit.
 fn Load.offer(edit self, note: Candidate) {
+  claim @space == old @space
+  claim if (old self).notes.has(note.id) or not (old self).has_room_for(note) {
+    identical(self, old self)
+  } else {
+    @notes.keys() == old @notes.keys() + [note.id]
+      and @notes.values() == old @notes.values() + [note.bytes]
+  }
+
   if @notes.has(note.id) or not @has_room_for(note) { return }
   @notes[note.id] = note.bytes
   @used += note.bytes
@@ -114,7 +124,12 @@ fn rank(notes: [Candidate], groups: [Recipient]) -> List<Candidate> {
 // Returns the neglected groups: those never served, and then the longest wait first. Those that tie
 // keep their order.
 fn queue_of_neglected(groups: [Recipient], today: Date) -> List<Recipient> {
-  claim every group in result { is_neglected(group.last_served, today) }
+  claim every group in result { groups.has(group) and is_neglected(group.last_served, today) }
+  claim if are_in_order(groups) {
+    every later in 0..result.size {
+      every at in 0..later { result[at].is_not_behind(result[later]) }
+    }
+  }
 
   groups
     .filter(group => is_neglected(group.last_served, today))
@@ -123,6 +138,11 @@ fn queue_of_neglected(groups: [Recipient], today: Date) -> List<Recipient> {
 
 // Loads the best note that the group can use and that fits, unless the load already has one for it.
 fn Load.give_turn(edit self, group: Recipient, ranked: [Candidate]) {
+  claim @extends(old self)
+  claim every id in @notes.keys()[old @notes.size..] {
+    any note in ranked { note.id == id and group.can_use(note) }
+  }
+
   if ranked.any(note => @serves(group, note)) { return }
   if ranked.first_where(note => @has_room_for(note) and group.can_use(note)) is some(best) {
     @offer(best)
@@ -145,13 +165,31 @@ fn first_turns(ranked: [Candidate], groups: [Recipient], space: Size, today: Dat
     if is_neglected(group.last_served, today) { result.has_had_turn(group, ranked) }
   }
 
+  claim if are_in_order(groups) { result.respects_turns(ranked, groups, today) }
+
   var load = Load(space)
   queue = queue_of_neglected(groups, today)
   for at, group in queue {
     invariant load.space == space and load.is_drawn_from(ranked)
-    invariant every earlier in queue[..at] { load.has_had_turn(earlier, ranked) }
+    invariant every served in queue[..at] { load.has_had_turn(served, ranked) }
+    invariant if are_in_order(groups) {
+      every other in queue { load.respects_turn(other, ranked, groups) }
+    }
 
+    spec earlier = load
     load.give_turn(group, ranked)
+    prove every i in 0..queue.size {
+      if are_in_order(groups) { load.respects_turn(queue[i], ranked, groups) }
+    } by {
+      prove any other in groups { identical(other, group) }
+      prove if i < at {
+        earlier.has_had_turn(queue[i], ranked)
+      } else {
+        group.is_not_behind(queue[i])
+      }
+
+      keeps_respecting(earlier, load, queue[i], ranked, groups)
+    }
   }
 
   load
@@ -163,8 +201,13 @@ fn Load.fill(edit self, ranked: [Candidate]) {
   claim every id, _ in old @notes { @notes.has(id) }
   claim if (old self).is_drawn_from(ranked) { @is_drawn_from(ranked) }
   claim every note in ranked { @notes.has(note.id) or @used + note.bytes > @space }
+  claim @extends(old self)
 
-  for note in ranked { @offer(note) }
+  for note in ranked {
+    invariant @extends(old self)
+
+    @offer(note)
+  }
 }
 
 pub fn pack(notes: [Candidate], groups: [Recipient], space: Size, today: Date) -> Load {
@@ -189,9 +232,22 @@ pub fn pack(notes: [Candidate], groups: [Recipient], space: Size, today: Date) -
     result.notes.has(id)
   }
 
+  // Nobody jumps the queue.
+  claim if are_in_order(groups) { result.respects_turns(notes, groups, today) }
+
   ranked = rank(notes, groups)
   var load = first_turns(ranked, groups, space, today)
+  spec turns = load
   load.fill(ranked)
+  prove every group in groups {
+    if are_in_order(groups) and is_neglected(group.last_served, today) {
+      load.respects_turn(group, notes, groups)
+    }
+  } by {
+    keeps_respecting(turns, load, group, ranked, groups)
+    unwanted_notes_dont_matter(load, group, ranked, notes, groups)
+  }
+
   load
 }
 
@@ -209,4 +265,63 @@ spec fn Load.has_had_turn(self, group: Recipient, notes: [Candidate]) -> Bool {
   (any note in notes { group.can_use(note) and @notes.has(note.id) }) or every note in notes {
     if group.can_use(note) { @used + note.bytes > @space }
   }
+}
+
+pub spec fn are_in_order(groups: [Recipient]) -> Bool {
+  every later in 0..groups.size {
+    every at in 0..later { groups[at].id <= groups[later].id }
+  }
+}
+
+// The longest wait goes first, and then the group that was listed first, which has the lower id.
+pub spec fn Recipient.is_not_behind(self, other: Recipient) -> Bool {
+  ours = @last_served?.day_number() else Int.min_value()
+  theirs = other.last_served?.day_number() else Int.min_value()
+  ours < theirs or (ours == theirs and @id <= other.id)
+}
+
+// `has_had_turn`, of the load as it was with just its first `count` notes.
+spec fn Load.had_turn_within(self, count: Int, group: Recipient, notes: [Candidate]) -> Bool {
+  require 0 <= count <= @notes.size
+
+  (any note in notes { group.can_use(note) and @notes.keys()[..count].has(note.id) })
+    or every note in notes {
+      if group.can_use(note) { @notes.values()[..count].sum() + note.bytes > @space }
+    }
+}
+
+// Until this group had its turn, each note that was loaded was for it, or for one that's ahead of
+// it.
+pub spec fn Load.respects_turn(
+  self,
+  group: Recipient,
+  notes: [Candidate],
+  groups: [Recipient],
+) -> Bool {
+  every at in 0..@notes.size {
+    @had_turn_within(at, group, notes) or is_for_front(@notes.keys()[at], group, notes, groups)
+  }
+}
+
+pub spec fn Load.respects_turns(
+  self,
+  notes: [Candidate],
+  groups: [Recipient],
+  today: Date,
+) -> Bool {
+  every group in groups {
+    if is_neglected(group.last_served, today) { @respects_turn(group, notes, groups) }
+  }
+}
+
+spec fn is_for_front(id: Text, group: Recipient, notes: [Candidate], groups: [Recipient]) -> Bool {
+  any note in notes {
+    note.id == id and any other in groups { other.is_not_behind(group) and other.can_use(note) }
+  }
+}
+
+spec fn Load.extends(self, earlier: Load) -> Bool {
+  @space == earlier.space
+    and earlier.notes.keys().is_prefix_of(@notes.keys())
+    and earlier.notes.values().is_prefix_of(@notes.values())
 }
