@@ -182,6 +182,8 @@ fn first_turns(ranked: [Candidate], groups: [Recipient], space: Size, today: Dat
       if are_in_order(groups) { load.respects_turn(queue[i], ranked, groups) }
     } by {
       prove any other in groups { identical(other, group) }
+
+      // Each group in the queue has had its turn, or isn't ahead of this one.
       prove if i < at {
         earlier.has_had_turn(queue[i], ranked)
       } else {
@@ -203,11 +205,7 @@ fn Load.fill(edit self, ranked: [Candidate]) {
   claim every note in ranked { @notes.has(note.id) or @used + note.bytes > @space }
   claim @extends(old self)
 
-  for note in ranked {
-    invariant @extends(old self)
-
-    @offer(note)
-  }
+  for note in ranked { @offer(note) }
 }
 
 pub fn pack(notes: [Candidate], groups: [Recipient], space: Size, today: Date) -> Load {

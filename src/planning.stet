@@ -25,6 +25,9 @@ pub fn plan_trip(edit state: State, edit tx: Tx, route: Route, free_bytes: Size)
   claim if succeeds { promises.assigns_only_eligible(old state, state) }
   claim if succeeds { promises.assigns_all_that_fit(old state, state) }
   claim if succeeds { promises.loads_only_assigned(old state, state) }
+  claim if succeeds and promises.is_valid(old state) { promises.is_valid(state) } by {
+    promises.stays_valid(old state, state)
+  }
 
   today = calendar.date_at(tx.now)
   check_route(state, route, today)

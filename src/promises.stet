@@ -106,3 +106,29 @@ pub spec fn is_valid(state: State) -> Bool {
 }
 
 pub proof fn a_new_store_is_valid() { claim is_valid(State {}) }
+
+// This is for a change that adds one trip, and leaves the others alone.
+pub proof fn stays_valid(before: State, after: State) {
+  require is_valid(before), assigns_only_eligible(before, after)
+  require every trip: Text {
+    if before.trips.row(trip) is not none {
+      identical(after.trips.row(trip), before.trips.row(trip))
+    }
+  }
+
+  require every trip: Text, other: Text {
+    if added_trip(before, after, trip) is not none
+        and added_trip(before, after, other) is not none {
+      trip == other
+    }
+  }
+
+  claim is_valid(after)
+
+  prove every trip: Text, group: Text, note: Text {
+    if is_bringing(after, trip, group, note) {
+      is_bringing(before, trip, group, note)
+        or (added_trip(before, after, trip) is not none and not is_covered(before, group, note))
+    }
+  }
+}

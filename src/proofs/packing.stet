@@ -18,21 +18,8 @@ proof fn keeps_respecting(
 
   claim later.respects_turn(group, notes, groups)
 
-  prove every at in 0..=earlier.notes.size {
-    later.notes.keys()[..at] == earlier.notes.keys()[..at]
-      and later.notes.values()[..at] == earlier.notes.values()[..at]
-  }
-
-  prove every at in 0..earlier.notes.size {
-    later.had_turn_within(at, group, notes) == earlier.had_turn_within(at, group, notes)
-  }
-
   prove every at in earlier.notes.size..later.notes.size {
     later.notes.values()[..at].sum() >= earlier.used
-  }
-
-  prove every at in earlier.notes.size..later.notes.size {
-    if earlier.has_had_turn(group, notes) { later.had_turn_within(at, group, notes) }
   }
 }
 
