@@ -279,7 +279,7 @@ pub spec fn Recipient.is_not_behind(self, other: Recipient) -> Bool {
 }
 
 // `has_had_turn`, of the load as it was with just its first `count` notes.
-spec fn Load.had_turn_within(self, count: Int, group: Recipient, notes: [Candidate]) -> Bool {
+pub spec fn Load.had_turn_within(self, count: Int, group: Recipient, notes: [Candidate]) -> Bool {
   require 0 <= count <= @notes.size
 
   (any note in notes { group.can_use(note) and @notes.keys()[..count].has(note.id) })

@@ -7,6 +7,8 @@ import ./packing { Candidate, Load, Recipient }
 import ./promises { has_received, is_assigned, is_covered, is_eligible, is_open }
 import ./state { Route, State, Stop, Trip, Visit }
 
+part proofs/planning
+
 // Each of these is compared with every current note while other writers wait.
 const max_groups_on_route = 100
 
@@ -15,6 +17,7 @@ pub fn plan_trip(edit state: State, edit tx: Tx, route: Route, free_bytes: Size)
   claim if succeeds {
     promises.added_trip(old state, state, result) is some(trip)
       and trip.officer == tx.user_id
+      and trip.planned_at == tx.now
       and trip.closed_at is none
       and trip.route == route
       and trip.load.space == free_bytes
@@ -25,6 +28,7 @@ pub fn plan_trip(edit state: State, edit tx: Tx, route: Route, free_bytes: Size)
   claim if succeeds { promises.assigns_only_eligible(old state, state) }
   claim if succeeds { promises.assigns_all_that_fit(old state, state) }
   claim if succeeds { promises.loads_only_assigned(old state, state) }
+  claim if succeeds { promises.gives_first_turns(old state, state) }
   claim if succeeds and promises.is_valid(old state) { promises.is_valid(state) } by {
     promises.stays_valid(old state, state)
   }
@@ -38,21 +42,14 @@ pub fn plan_trip(edit state: State, edit tx: Tx, route: Route, free_bytes: Size)
   (notes, groups) = (candidates(state, today), recipients(state, route))
   load = packing.pack(notes, groups, free_bytes, today)
   id = tx.new_id()
-
-  // The packer was given every eligible pair, and judged each as the saved rows do.
-  prove every group_id: Text, note_id: Text {
-    if is_eligible(state, route, group_id, note_id) {
-      (any group in groups { group.id == group_id }) and any note in notes { note.id == note_id }
-    }
-  }
-
-  prove every group in groups {
-    every note in notes {
-      group.can_use(note) == is_eligible(state, route, group.id, note.id)
-    }
-  }
-
   trip = Trip { officer: tx.user_id, route, load, planned_at: tx.now }
+  proof packer_sees_what_is_eligible(state, route, notes, groups, today)
+  prove every group: Text {
+    if promises.is_neglected(state, group, tx.now) { promises.waits_for(state, trip, group) }
+  } by {
+    turn_is_as_promised(state, trip, notes, groups, today, group)
+  }
+
   save_plan(edit state, id, trip, notes, groups)
   id
 }
@@ -118,13 +115,7 @@ fn check_route(state: State, route: [Stop], today: Date) {
 // The notes that haven't expired or been withdrawn.
 fn candidates(state: State, today: Date) -> List<Candidate> {
   claim every found in result { describes_note(state, found) }
-  claim every id: Text {
-    if state.notes.row(id) is some(note)
-        and note.audio is not none
-        and today <= note.label.useful_until {
-      any found in result { found.id == id }
-    }
-  }
+  claim has_current_notes(state, today, result)
 
   current = state.notes.all_by(it => it.offered_until).from(today.day_number())
   current.to_list().map(((id, note)) => Candidate {
@@ -160,9 +151,7 @@ fn recipients(state: State, route: [Stop]) -> List<Recipient> {
     every stop in route { has_groups_of(state, stop.village, result) }
   }
 
-  claim if succeeds {
-    every at in 1..result.size { result[at - 1].id <= result[at].id }
-  }
+  claim if succeeds { packing.are_in_order(result) }
 
   var found = List<Recipient>()
   villages = Set.of(route.map(stop => stop.village)).keys()
@@ -250,12 +239,29 @@ spec fn describes_note(state: State, found: Candidate) -> Bool {
     and found.recorded_by == note.label.recorded_by
 }
 
+spec fn has_current_notes(state: State, today: Date, found: [Candidate]) -> Bool {
+  every id: Text {
+    if state.notes.row(id) is some(note)
+        and note.audio is not none
+        and today <= note.label.useful_until {
+      any candidate in found { candidate.id == id }
+    }
+  }
+}
+
+spec fn describes_wait(state: State, recipient: Recipient) -> Bool {
+  every day: Int {
+    promises.was_served_since(state, recipient.id, day)
+      == (recipient.last_served is some(date) and date.day_number() >= day)
+  }
+}
+
 spec fn describes_group(state: State, route: [Stop], recipient: Recipient) -> Bool {
   state.groups.row(recipient.id) is some(group)
     and group.profile.is_active
     and recipient.languages == group.profile.languages
     and recipient.village == group.profile.village
-    and recipient.last_served == state.last_served(recipient.id)
+    and describes_wait(state, recipient)
     and (any stop in route {
       stop.village == recipient.village and stop.date == recipient.arrival
     })

@@ -1,6 +1,7 @@
 // What the service promises about its plans, in terms of the saved rows. Only proofs use this. It
 // calls none of the planner's code and reads no index, so that a slip there can't also be here.
-import ./state { State, Stop, Trip }
+import time
+import ./state { ReceiptKey, State, Stop, Trip }
 
 pub spec fn is_assigned(state: State, trip: Text, group: Text, note: Text) -> Bool {
   state.visits.row((trip, group)) is some(visit) and visit.notes.has(note)
@@ -77,6 +78,64 @@ pub spec fn loads_only_assigned(before: State, after: State) -> Bool {
         before.notes.row(note)?.bytes == bytes
           and any group: Text { is_assigned(after, trip, group, note) }
       }
+    }
+  }
+}
+
+// Whether the group has a receipt for that day number, or for a later one.
+pub spec fn was_served_since(state: State, group: Text, day: Int) -> Bool {
+  any key: ReceiptKey {
+    key.0 == group
+      and state.receipts.row(key) is some(receipt)
+      and receipt.delivered_on.day_number() >= day
+  }
+}
+
+// It has had no delivery on that moment's day in Uganda, or on the 29 days before.
+pub spec fn is_neglected(state: State, group: Text, now: Moment) -> Bool {
+  not was_served_since(state, group, time.date(now + 3h).day_number() - 29)
+}
+
+spec fn has_waited_longer(state: State, group: Text, other: Text) -> Bool {
+  any day: Int {
+    was_served_since(state, other, day) and not was_served_since(state, group, day)
+  }
+}
+
+// A group that was listed earlier has a lower id.
+pub spec fn is_ahead(state: State, group: Text, other: Text) -> Bool {
+  has_waited_longer(state, group, other)
+    or (group < other and not has_waited_longer(state, other, group))
+}
+
+// Whether the trip's first `count` notes have one for the group, or leave no room for any.
+pub spec fn has_had_turn(state: State, trip: Trip, group: Text, count: Int) -> Bool {
+  require 0 <= count <= trip.load.notes.size
+
+  room = trip.load.space - trip.load.notes.values()[..count].sum()
+  (any note in trip.load.notes.keys()[..count] { is_eligible(state, trip.route, group, note) })
+    or every note: Text {
+      if is_eligible(state, trip.route, group, note) {
+        state.notes.row(note) is some(row) and row.bytes > room
+      }
+    }
+}
+
+// Until the group has had its turn, no note is loaded just for groups that it's ahead of.
+pub spec fn waits_for(state: State, trip: Trip, group: Text) -> Bool {
+  every at in 0..trip.load.notes.size {
+    has_had_turn(state, trip, group, at) or any other: Text {
+      is_eligible(state, trip.route, other, trip.load.notes.keys()[at])
+        and not is_ahead(state, group, other)
+    }
+  }
+}
+
+pub spec fn gives_first_turns(before: State, after: State) -> Bool {
+  every trip: Text, group: Text {
+    if added_trip(before, after, trip) is some(row)
+        and is_neglected(before, group, row.planned_at) {
+      waits_for(before, row, group)
     }
   }
 }

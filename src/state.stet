@@ -131,17 +131,22 @@ pub fn State.due_date(self, trip: Str, group: Str, note: Str) -> Date? {
 }
 
 pub fn State.last_served(self, group: Str) -> Date? {
-  claim every key: ReceiptKey {
-    if key.0 == group and @receipts.row(key) is some(receipt) {
-      result is some(date) and receipt.delivered_on <= date
-    }
-  }
-
-  claim if result is some(date) {
-    any key: ReceiptKey { key.0 == group and @receipts.row(key)?.delivered_on == date }
+  claim every day: Int {
+    promises.was_served_since(self, group, day)
+      == (result is some(date) and date.day_number() >= day)
   }
 
   latest = @receipts.all_by(it => it.group_and_date).under(group).reversed().limit(1).values()
+  prove every key: ReceiptKey {
+    if key.0 == group and @receipts.row(key) is not none { latest.size == 1 }
+  }
+
+  prove every key: ReceiptKey {
+    if key.0 == group and @receipts.row(key) is some(receipt) and latest.size == 1 {
+      receipt.delivered_on.day_number() <= latest[0].delivered_on.day_number()
+    }
+  }
+
   latest.first()?.delivered_on
 }
 
@@ -225,6 +230,7 @@ pub State is saved_state.Stored {
       proved require promises.assigns_only_eligible(before, after)
       proved require promises.assigns_all_that_fit(before, after)
       proved require promises.loads_only_assigned(before, after)
+      proved require promises.gives_first_turns(before, after)
       proved require if promises.is_valid(before) { promises.is_valid(after) }
       proved require if promises.is_valid(before) { promises.closing_frees_notes(before, after) }
     }

@@ -1,0 +1,78 @@
+// Lemmas that carry what's proved of the packer's plain values over to the saved rows.
+part of planning
+
+// The packer has every eligible pair of a group and a note, and judges each as the saved rows do.
+spec fn matches_store(
+  state: State,
+  route: [Stop],
+  notes: [Candidate],
+  groups: [Recipient],
+) -> Bool {
+  (every group_id: Text, note_id: Text {
+    if is_eligible(state, route, group_id, note_id) {
+      (any group in groups { group.id == group_id }) and any note in notes { note.id == note_id }
+    }
+  })
+    and every group in groups {
+      every note in notes {
+        group.can_use(note) == is_eligible(state, route, group.id, note.id)
+      }
+    }
+}
+
+proof fn packer_sees_what_is_eligible(
+  state: State,
+  route: [Stop],
+  notes: [Candidate],
+  groups: [Recipient],
+  today: Date,
+) {
+  require every note in notes { describes_note(state, note) }
+  require every group in groups { describes_group(state, route, group) }
+  require has_current_notes(state, today, notes)
+  require every stop in route {
+    today <= stop.date and has_groups_of(state, stop.village, groups)
+  }
+
+  claim matches_store(state, route, notes, groups)
+}
+
+proof fn queue_is_as_promised(state: State, group: Recipient, other: Recipient) {
+  require describes_wait(state, group), describes_wait(state, other)
+  claim if other.is_not_behind(group) { not promises.is_ahead(state, group.id, other.id) }
+
+  if group.last_served is some(date) {
+    prove promises.was_served_since(state, group.id, date.day_number())
+  }
+}
+
+proof fn turn_is_as_promised(
+  state: State,
+  trip: Trip,
+  notes: [Candidate],
+  groups: [Recipient],
+  today: Date,
+  id: Text,
+) {
+  require every note in notes { describes_note(state, note) }
+  require every group in groups { describes_wait(state, group) }
+  require matches_store(state, trip.route, notes, groups)
+  require trip.load.respects_turns(notes, groups, today)
+  require not promises.was_served_since(state, id, today.day_number() - 29)
+  claim promises.waits_for(state, trip, id)
+
+  if groups.first_where(group => group.id == id) is some(group) {
+    prove trip.load.respects_turn(group, notes, groups)
+    prove every other in groups {
+      if other.is_not_behind(group) { not promises.is_ahead(state, id, other.id) }
+    } by {
+      queue_is_as_promised(state, group, other)
+    }
+
+    prove every at in 0..trip.load.notes.size {
+      if trip.load.had_turn_within(at, group, notes) { promises.has_had_turn(state, trip, id, at) }
+    }
+  } else {
+    prove every note: Text { not is_eligible(state, trip.route, id, note) }
+  }
+}
