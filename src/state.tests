@@ -17,7 +17,7 @@ fn sample_state() -> State {
   route: Route = [Stop { village: "v", date: today }]
   trip = Trip { officer: "okello", route, load: Load(9), planned_at: Moment.epoch() }
   state.trips.insert("t", trip)
-  state.trips.insert("closed", Trip { ..trip, closed_at: Moment.epoch() })
+  state.trips.insert("closed", Trip { ..trip, closed_at: Moment.epoch() - 1h })
   state.visits.insert(("t", "g"), Visit { village: "v", date: today, notes: Set.of(["a", "b"]) })
   state.receipts.insert(("g", "a", "t"), receipt)
   state
@@ -43,11 +43,39 @@ test "what trips refer to stays" {
   expect not is_allowed("okello", state => { _ = state.notes.update("a", note => note.bytes = 2) })
 }
 
+test "a group stays in a listed village, and labels and visits aren't edited" {
+  expect is_allowed("okello", state => {
+    _ = state.groups.update("g", group => group.profile.name = "H")
+  })
+
+  expect not is_allowed("okello", state => {
+    _ = state.groups.update("g", group => group.profile.village = "w")
+  })
+
+  expect not is_allowed("okello", state => {
+    _ = state.notes.update("a", note => note.label.language = "ach")
+  })
+
+  expect not is_allowed("okello", state => {
+    _ = state.visits.update(("t", "g"), visit => visit.notes = Set())
+  })
+}
+
+test "an officer opens a trip only for themselves, and one at a time" {
+  sample = sample_state()
+  open = sample.trips.get("t") else panic("the sample has it")
+  aminas = Trip { ..open, officer: "amina" }
+  expect is_allowed("amina", state => state.trips.insert("u", aminas))
+  expect not is_allowed("okello", state => state.trips.insert("u", aminas))
+  expect sample.trips.has_conflict("u", open) and not sample.trips.has_conflict("u", aminas)
+}
+
 test "a trip can only be closed, and not by another officer" {
   expect may_edit_trip("okello", "t", trip => trip.closed_at = Moment.epoch())
   expect not may_edit_trip("amina", "t", trip => trip.closed_at = Moment.epoch())
   expect not may_edit_trip("okello", "t", trip => trip.load = Load(1))
   expect not may_edit_trip("okello", "closed", trip => trip.closed_at = none)
+  expect not may_edit_trip("okello", "closed", trip => trip.closed_at = Moment.epoch())
   expect not is_allowed("okello", state => state.trips.remove("t"))
 }
 
@@ -56,4 +84,7 @@ test "a receipt comes from its trip's officer, is for an assigned note, and stay
   expect not is_allowed("amina", state => state.receipts.insert(("g", "b", "t"), receipt))
   expect not is_allowed("okello", state => state.receipts.insert(("g", "c", "t"), receipt))
   expect not is_allowed("okello", state => state.receipts.remove(("g", "a", "t")))
+
+  later = Receipt { ..receipt, recorded_at: Moment.epoch() + 1h }
+  expect not is_allowed("okello", state => state.receipts.put(("g", "a", "t"), later))
 }
