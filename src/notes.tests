@@ -75,3 +75,21 @@ test "only its uploader or a coordinator withdraws a note, and its audio can the
     }
   })
 }
+
+fn label_for_day(day: Int) -> Label {
+  date = calendar.date_at(Moment.epoch() + 24h * day)
+  Label { language: "lug", topic: "wax", useful_from: date, useful_until: date }
+}
+
+test "a note that has expired in Uganda can't be uploaded, and doesn't count toward the limit" {
+  var state = State {}, tx = saved_state.fake_tx("okello", Moment.epoch() + 21h - 1ms)
+  for i in 0..max_current_notes {
+    _ = save(edit state, edit tx, label_for_day(0), "audio/amr", attachments.fake_file("{i}"))
+  }
+
+  expect check_upload(state, tx, label_for_day(1)) fails error.Error { status: 409, .. }
+
+  at_midnight = saved_state.fake_tx("okello", Moment.epoch() + 21h)
+  expect check_upload(state, at_midnight, label_for_day(0)) fails error.Error { status: 400, .. }
+  expect check_upload(state, at_midnight, label_for_day(1)) succeeds
+}

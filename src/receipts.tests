@@ -123,3 +123,51 @@ test "a group was last served at its latest stop, whichever receipt came last" {
     expect world.okello.get("/groups/{world.group}").text_at("last_served") == "2027-03-09"
   })
 }
+
+test "a group's or a note's list has just its own receipts, dated in Uganda" {
+  with_server(() => {
+    world = set_up_district()
+    okello = world.okello
+    groups = [world.group, add_group(world.grace, world.kasana, ["lug"])]
+    notes = [add_note(okello, "one"), add_note(okello, "two")]
+    trip = created_id(plan_trip(okello, [(world.kasana, "2027-03-05")]))
+
+    move_clock(12h)  // It's now March 2 in Uganda, but not in UTC.
+    expect send_receipts(okello, trip, groups[0], [notes[0]]).status() == 204
+    move_clock(day * 8)
+    for at in 0..2 {
+      expect send_receipts(okello, trip, groups[at], [notes[at]]).status() == 204
+    }
+
+    for at, (delivered, recorded) in [
+      ("2027-03-02", "2027-03-01T21"),
+      ("2027-03-05", "2027-03-09T21"),
+    ] {
+      for path in ["/groups/{groups[at]}/receipts", "/notes/{notes[at]}/receipts"] {
+        listed = okello.get(path)
+        expect listed.int_at("items.size") == 1
+        expect listed.text_at("items.0.group") == groups[at]
+        expect listed.text_at("items.0.note") == notes[at]
+        expect listed.text_at("items.0.delivered_on") == delivered
+        expect listed.text_at("items.0.recorded_at").starts_with(recorded)
+      }
+    }
+  })
+}
+
+test "a plan that races a receipt and a closing neither repeats a note nor strands one" {
+  with_server(() => {
+    world = set_up_district()
+    okello = world.okello
+    (delivered, missed) = (add_note(okello, "one"), add_note(okello, "two"))
+    first = world.plan(okello)
+    trips = simulate(only: [], () => tasks.map_index(2, i => {
+      if i == 0 { return world.plan(world.grace) }
+      expect send_receipts(okello, first, world.group, [delivered]).status() == 204
+      close_trip(okello, first)
+      world.plan(okello)
+    }))
+
+    expect trips.flat_map(trip => assigned(okello, trip, world.group)) == [missed]
+  })
+}

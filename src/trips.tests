@@ -115,3 +115,51 @@ test "only its officer or a coordinator closes a trip, and closing it again chan
     expect world.grace.get("/trips").text_at("items.0.closed_at") == closed_at
   })
 }
+
+test "a trip shows what was declared, and its manifest goes by date" {
+  with_server(() => {
+    world = set_up_district()
+    (okello, pabbo) = (world.okello, add_village(world.grace, "Pabbo"))
+    sooner = add_group(world.grace, pabbo, ["lug"])
+    _ = add_note(okello, "buzz")
+    trip = plan_trip(okello, [(world.kasana, "2027-03-09"), (pabbo, "2027-03-03")], 10)
+    expect (trip.int_at("free_bytes"), trip.int_at("used_bytes")) == (10, 4)
+    expect trip.int_at("note_count") == 1 and trip.text_at("route.1.village") == pabbo
+
+    manifest = okello.get("/trips/{created_id(trip)}/manifest")
+    for at, (group, date) in [(sooner, "2027-03-03"), (world.group, "2027-03-09")] {
+      expect manifest.text_at("visits.{at}.group") == group
+      expect manifest.text_at("visits.{at}.date") == date
+    }
+  })
+}
+
+test "an upload, a withdrawal or a correction doesn't change a plan, or lose its receipts" {
+  with_server(() => {
+    world = set_up_district()
+    (okello, pabbo) = (world.okello, add_village(world.grace, "Pabbo"))
+    note = add_note(okello, "buzz")
+    trip = world.plan(okello)
+    planned = okello.get("/trips/{trip}/manifest").json_at("visits")
+
+    _ = add_note(okello, "newer")
+    expect okello.delete("/notes/{note}").status() == 204
+    moved = `{"village":"ID","languages":["ach"],"is_active":false}`.replace("ID", pabbo)
+    expect world.grace.patch("/groups/{world.group}", moved).status() == 200
+
+    manifest = okello.get("/trips/{trip}/manifest")
+    expect manifest.json_at("visits") == planned
+    expect manifest.int_at("load.size") == 1 and manifest.json_at("load.0.is_withdrawn") == "true"
+    expect scenes.send_receipts(okello, trip, world.group, [note]).status() == 204
+    expect assigned(okello, trip, world.group, "delivered") == [note]
+  })
+}
+
+test "a note for a single day of a later season goes out now" {
+  with_server(() => {
+    world = set_up_district()
+    path = "/notes?language=lug&topic=wax&useful_from=9999-12-31&useful_until=9999-12-31"
+    note = created_id(world.okello.call_with_bytes("POST", path, "buzz"))
+    expect assigned(world.okello, world.plan(world.okello), world.group) == [note]
+  })
+}
