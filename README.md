@@ -82,27 +82,49 @@ languages a group, 200 stops and 100 groups a route, and 5,000 receipts a reques
 
 ## What's proved, and what's tested
 
-Proved:
-- A trip's load lists each note once, and their stored sizes add up to no more than the free space.
-- A group is assigned only notes that are in one of its languages, and haven't expired by the date
-  that the route gives for its village.
-- Of the notes and groups that the packer is given, it assigns only notes that it loaded, loads none
-  for nobody, gives each to every group that can use it, and leaves a usable one behind only if
-  there's no room left.
-- Until each neglected group has a note, or nothing for it fits, the packer loads only notes that a
-  neglected group can use. It never takes those back.
-- No route changes or removes a receipt, or saves one for a note that its trip didn't have for that
-  group. The only change to a planned trip is that it closes.
+A note is *eligible* for a group if the group is active, understands the note and didn't record it,
+the note isn't withdrawn, the route reaches the group's village by the note's last useful day, and
+the group has no receipt for it and no open trip is bringing it. src/promises.stet says that, and
+the promises below about plans, in terms of the saved rows.
+
+Proved of what's saved, whichever route saves it:
+- A trip's load lists each note once, and their stored sizes add up to no more than the trip's free
+  space. Each of them is assigned to some group.
+- A group is assigned only notes that are on that trip's phone, and that were eligible for it when
+  the trip was planned. No two open trips are bringing a group the same note.
+- A new trip assigns each group every eligible note, except those too large for the space left.
+- Once a trip closes, only a receipt keeps one of its notes from going to that group again. So the
+  next trip takes it, if it's otherwise eligible and there's room.
+- Until a neglected group has a note, or none for it fits, every note loaded is for that group or
+  one ahead of it. A group is ahead if its receipts show a longer wait, or the same wait and a lower
+  id.
+- A receipt is never changed or removed, and is for a note that its trip had for that group. The
+  only change to a planned trip is that it closes.
 - Only a trip's officer or a coordinator can close it, or hand in its receipts.
 
+Proved of the functions that plan, settle and close a trip:
+- A trip is saved with the route and the free space that the planner was given.
+- Its officer or a coordinator isn't refused a closing, or a batch of receipts for assigned notes.
+  The trip is then closed, or every receipt in the batch is saved, and no other.
+
+The proofs stop at the saved rows. They don't cover reading a request, signing in or writing a
+reply, or a call that panics or reaches a limit on time, memory or disk. They take the store's word
+for how it keeps rows. That no two open trips share a delivery, and so that closing one frees it, is
+proved of a new store and kept by every change, but isn't checked in data that's already there. The
+named rules in `State.rules` are also checked at run time, on every change.
+
+Only checked at run time, by the store's unique indexes, and tested:
+- An officer has one open trip, a recording is one note, and a village's name is its own.
+
 Only tested:
-- Exactly who can use a note, the order by groups per byte, who counts as neglected and the order of
-  their turns. These are compared with a slow model.
-- That a note is held by a receipt or an open trip, and is otherwise eligible again. This is
-  compared with a model too, and tried with officers who plan at the same time.
-- Finding all the current notes and the groups on a route, how long each has waited, and that a
-  group isn't sent its own note.
-- Signing in, the other permissions, duplicate uploads, what replies show, surviving crashes and
-  disk faults, and the built server at its limits, apart from the 20 GB quota, which isn't tried.
+- The order by groups per byte, its ties, that a turn is the group's best note and just one, and
+  that a group that was listed earlier has a lower id. Both the packer and the whole server are
+  compared with slow models.
+- That a valid route is accepted, and how a receipt is dated.
+- Officers who plan, hand in receipts and close trips at the same time.
+- Signing in, the other permissions, what an upload needs, and what replies show, including the
+  manifest and a group's `is_neglected`.
+- Surviving crashes and disk faults, and the built server at its limits, apart from the 20 GB quota,
+  which isn't tried.
 
 The load is chosen greedily, so it isn't always the best that could fit.
