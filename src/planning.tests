@@ -1,9 +1,12 @@
 import json
+import runtime
+import server/attachments
 import server/scenarios { TestClient, day, move_clock }
 import ./scenes {
   add_group, add_note, add_village, assigned, close_trip, created_id, loaded, send_receipts,
   set_up_district, with_server,
 }
+import ./state { Group, Label, Note, Profile, Receipt, Village }
 
 test "a group that was served gets a first turn again when its thirtieth day begins in Uganda"
     with scenarios {
@@ -305,4 +308,55 @@ test "whatever happens over the months, each load is the one that a slow model p
       region.travel(grace, [(1, region.today), (0, region.today)], 1000, [])
     }
   })
+}
+
+// It takes millions of rows to use up a request's time or memory. So these tests build smaller
+// histories, and compare the work that a plan takes after each.
+const planning_day = Date { year: 1970, month: 1, day: 1 }
+const day_before = Date { year: 1969, month: 12, day: 31 }
+const old_receipt = Receipt { delivered_on: day_before, recorded_at: Moment.epoch() }
+
+fn store_note(edit state: State, id: Str, until: Date) {
+  label = Label { language: "lug", topic: "wax", useful_from: day_before, useful_until: until }
+  audio = attachments.fake_file(id)
+  bytes = packing.NoteSize(id.size)
+  state.notes.insert(id, Note { label, bytes, media_type: "audio/amr", uploaded_by: "", audio })
+}
+
+// Group "g" is in village "v", and lacks the note "new".
+fn small_district() -> State {
+  var state = State {}
+  state.villages.insert("v", Village { name: "Kasana" })
+  state.groups.insert("g", Group {
+    profile: Profile { name: "G", village: "v", languages: ["lug"] },
+  })
+
+  store_note(edit state, "new", planning_day)
+  state
+}
+
+fn steps_so_far() -> Int {
+  runtime.read(:test_steps) else panic("a test counts its steps")
+}
+
+fn steps_to_plan(take state: State) -> Int {
+  var tx = saved_state.fake_tx("okello", Moment.epoch())
+  began = steps_so_far()
+  id = plan_trip(edit state, edit tx, [Stop { village: "v", date: planning_day }], 1000)
+  expect state.due_date(id, "g", "new") == planning_day
+  steps_so_far() - began
+}
+
+fn after_receipts(count: Int) -> State {
+  var state = small_district()
+  for i in 0..count {
+    store_note(edit state, "{i}", day_before)
+    state.receipts.insert(("g", "{i}", "t"), old_receipt)
+  }
+
+  state
+}
+
+test "a group's receipts for notes that have expired don't weigh on its next trip" {
+  expect steps_to_plan(after_receipts(5000)) < 2 * steps_to_plan(after_receipts(50))
 }
