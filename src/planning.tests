@@ -360,3 +360,36 @@ fn after_receipts(count: Int) -> State {
 test "a group's receipts for notes that have expired don't weigh on its next trip" {
   expect steps_to_plan(after_receipts(5000)) < 2 * steps_to_plan(after_receipts(50))
 }
+
+type Ending = expired | withdrawn
+type Carrier = closed_trips | one_forgotten_trip
+
+fn after_history(count: Int, ending: Ending, carrier: Carrier, has_receipts: Bool) -> State {
+  var state = small_district(), carried = Map<Text, Set<Text>>()
+  for i in 0..count {
+    (id, trip) = ("{i}", "t{if carrier is :closed_trips { i } else { 0 }}")
+    store_note(edit state, id, if ending is :expired { day_before } else { planning_day })
+    if ending is :withdrawn { _ = state.notes.update(id, note => note.audio = none) }
+    if has_receipts { state.receipts.insert(("g", id, trip), old_receipt) }
+    carried.get_or_insert(trip, Set()).add(id)
+  }
+
+  for trip, notes in carried {
+    state.visits.insert((trip, "g"), Visit { village: "v", date: day_before, notes })
+    state.trips.insert(trip, Trip {
+      officer: "amina",
+      route: [Stop { village: "v", date: day_before }],
+      load: Load(0),
+      planned_at: Moment.epoch(),
+      closed_at: if carrier is :closed_trips { Moment.epoch() } else { none },
+    })
+  }
+
+  state
+}
+
+test "notes that can no longer go out add no work to a plan, however they traveled" {
+  (ending, carrier, has_receipts) = (each(Ending.all), each(Carrier.all), each(false, true))
+  expect steps_to_plan(after_history(5000, ending, carrier, has_receipts))
+    < 2 * steps_to_plan(after_history(50, ending, carrier, has_receipts))
+}
