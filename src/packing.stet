@@ -23,7 +23,7 @@ pub data Candidate {
   recorded_by: Text? = none,
 }
 
-// A group on the route. `covered` has the notes that it has received, or that an open trip is
+// A group on the route. `covered` has the candidates that it has received, or that an open trip is
 // bringing it.
 pub data Recipient {
   id: Text,

@@ -39,7 +39,8 @@ pub fn plan_trip(edit state: State, edit tx: Tx, route: Route, free_bytes: Size)
     fail error.conflict("close your open trip first", code: "trip_open")
   }
 
-  (notes, groups) = (candidates(state, today), recipients(state, route))
+  notes = candidates(state, today)
+  groups = recipients(state, route, notes)
   load = packing.pack(notes, groups, free_bytes, today)
   id = tx.new_id()
   trip = Trip { officer: tx.user_id, route, load, planned_at: tx.now }
@@ -62,7 +63,7 @@ fn save_plan(
   groups: [Recipient],
 ) {
   proved require every note in notes { describes_note(state, note) }
-  proved require every group in groups { describes_group(state, trip.route, group) }
+  proved require every group in groups { describes_group(state, trip.route, notes, group) }
   claim (old state).trips.row(id) is none and identical(state.trips.row(id), some(old trip))
   claim state.trips.differs_only_at(old state.trips, id)
   claim every other: Text, group: Text, note: Text {
@@ -142,9 +143,9 @@ fn arrival_at(route: [Stop], village: Str) -> Date? {
 
 // The active groups on the route, in the order that they were listed, which settles a tie for the
 // first turn.
-fn recipients(state: State, route: [Stop]) -> List<Recipient> {
+fn recipients(state: State, route: [Stop], notes: [Candidate]) -> List<Recipient> {
   claim if succeeds {
-    every recipient in result { describes_group(state, route, recipient) }
+    every recipient in result { describes_group(state, route, notes, recipient) }
   }
 
   claim if succeeds {
@@ -154,15 +155,16 @@ fn recipients(state: State, route: [Stop]) -> List<Recipient> {
   claim if succeeds { packing.are_in_order(result) }
 
   var found = List<Recipient>()
+  current = Set.of(notes.map(note => note.id))
   villages = Set.of(route.map(stop => stop.village)).keys()
   for done, village in villages {
-    invariant every recipient in found { describes_group(state, route, recipient) }
+    invariant every recipient in found { describes_group(state, route, notes, recipient) }
     invariant every earlier in villages[..done] { has_groups_of(state, earlier, found) }
 
     arrival = arrival_at(route, village) else panic("the village came from the route")
     groups = state.groups.all_with_key(it => it.active_in, village).to_list()
     for at, (id, group) in groups {
-      invariant every recipient in found { describes_group(state, route, recipient) }
+      invariant every recipient in found { describes_group(state, route, notes, recipient) }
       invariant every earlier in villages[..done] { has_groups_of(state, earlier, found) }
       invariant every row in groups[..at] {
         any recipient in found { recipient.id == row.0 }
@@ -178,7 +180,7 @@ fn recipients(state: State, route: [Stop]) -> List<Recipient> {
         village,
         languages: group.profile.languages,
         arrival,
-        covered: covered_notes(state, id),
+        covered: covered_notes(state, id, current),
         last_served: state.last_served(id),
       })
     }
@@ -187,44 +189,38 @@ fn recipients(state: State, route: [Stop]) -> List<Recipient> {
   found.sorted_by(group => group.id)
 }
 
-fn received_notes(state: State, group: Str) -> Set<Text> {
-  claim every note: Text { result.has(note) == has_received(state, group, note) }
+fn has_receipt_for(state: State, group: Str, note: Str) -> Bool {
+  claim result == has_received(state, group, note)
 
-  receipts = state.receipts.all().under(group).keys()
-  var received = Set<Text>()
-  for at, (_, note, _) in receipts {
-    invariant every id: Text {
-      received.has(id) == any key in receipts[..at] { key.1 == id }
-    }
-
-    received.add(note)
-  }
-
-  prove every key in receipts { state.receipts.row((group, key.1, key.2)) is not none }
-  prove every note: Text {
-    every trip: Text {
-      if state.receipts.row((group, note, trip)) is not none { receipts.has((group, note, trip)) }
-    }
-  }
-
-  received
+  state.receipts.count_under((group, note)) > 0
 }
 
-// The notes that this group has received, or that an open trip is bringing it.
-fn covered_notes(state: State, group: Str) -> Set<Text> {
-  claim every note: Text { result.has(note) == is_covered(state, group, note) }
+// The current notes that this group has received, or that an open trip is bringing it. It looks
+// those up, since the group's whole history can be too large for a request to read.
+fn covered_notes(state: State, group: Str, current: Set<Text>) -> Set<Text> {
+  claim every note: Text {
+    result.has(note) == (current.has(note) and is_covered(state, group, note))
+  }
 
-  var covered = received_notes(state, group)
+  var covered = Set<Text>()
+  for note in current {
+    if has_receipt_for(state, group, note) { covered.add(note) }
+  }
+
   open_trips = state.trips.all_by(it => it.open_for).keys()
   prove every trip: Text { open_trips.has(trip) == is_open(state, trip) }
   for at, trip in open_trips {
     invariant every note: Text {
       covered.has(note)
-        == (has_received(state, group, note)
-          or any earlier in open_trips[..at] { is_assigned(state, earlier, group, note) })
+        == (current.has(note)
+          and (has_received(state, group, note)
+            or any earlier in open_trips[..at] { is_assigned(state, earlier, group, note) }))
     }
 
-    if state.visits.get((trip, group)) is some(visit) { covered.add_all(visit.notes) }
+    if state.visits.read((trip, group), visit => visit.notes.intersection(current))
+        is some(coming) {
+      covered.add_all(coming)
+    }
   }
 
   covered
@@ -256,7 +252,12 @@ spec fn describes_wait(state: State, recipient: Recipient) -> Bool {
   }
 }
 
-spec fn describes_group(state: State, route: [Stop], recipient: Recipient) -> Bool {
+spec fn describes_group(
+  state: State,
+  route: [Stop],
+  notes: [Candidate],
+  recipient: Recipient,
+) -> Bool {
   state.groups.row(recipient.id) is some(group)
     and group.profile.is_active
     and recipient.languages == group.profile.languages
@@ -268,8 +269,8 @@ spec fn describes_group(state: State, route: [Stop], recipient: Recipient) -> Bo
     and (every stop in route {
       if stop.village == recipient.village { recipient.arrival <= stop.date }
     })
-    and every note: Text {
-      recipient.covered.has(note) == is_covered(state, recipient.id, note)
+    and every note in notes {
+      recipient.covered.has(note.id) == is_covered(state, recipient.id, note.id)
     }
 }
 

@@ -28,7 +28,7 @@ proof fn packer_sees_what_is_eligible(
   today: Date,
 ) {
   require every note in notes { describes_note(state, note) }
-  require every group in groups { describes_group(state, route, group) }
+  require every group in groups { describes_group(state, route, notes, group) }
   require has_current_notes(state, today, notes)
   require every stop in route {
     today <= stop.date and has_groups_of(state, stop.village, groups)
