@@ -163,3 +163,13 @@ test "a note for a single day of a later season goes out now" {
     expect assigned(world.okello, world.plan(world.okello), world.group) == [note]
   })
 }
+
+test "an upload's content type can't swell another officer's manifest" {
+  with_server(() => {
+    world = set_up_district()
+    sender = world.okello.with_header("content-type", "audio/{"a".repeat(30_000)}")
+    note = add_note(sender, "buzz")
+    manifest = world.grace.get("/trips/{world.plan(world.grace)}/manifest")
+    expect manifest.body.size < 2000 and manifest.text_at("load.0.id") == note
+  })
+}
