@@ -28,11 +28,14 @@ pub fn add_routes(edit router: http.Router<Text>) {
   router.write("DELETE /notes/:id", withdraw)
 }
 
+// RFC 6838 allows 127 bytes on each side of the slash.
+pub type MediaType = Text where it.size <= 255
+
 pub data NoteView {
   id: Text,
   label: format.Flat<Label>,
   bytes: Int,
-  media_type: Text,
+  media_type: MediaType,
   sha256: Text?,
   uploaded_by: Text,
   is_withdrawn: Bool,

@@ -1,3 +1,4 @@
+import json
 import tasks
 import server/scenarios { kill, move_clock, start }
 import ./scenes {
@@ -171,5 +172,31 @@ test "an upload's content type can't swell another officer's manifest" {
     note = add_note(sender, "buzz")
     manifest = world.grace.get("/trips/{world.plan(world.grace)}/manifest")
     expect manifest.body.size < 2000 and manifest.text_at("load.0.id") == note
+  })
+}
+
+type SentText = village | group | topic | language | recorded_by | audio_type | video_type
+
+test "any long text that a caller sends is refused, or kept out of the manifest" {
+  (field, long) = (each(SentText.all), "a".repeat(300))
+  with_server(() => {
+    world = set_up_district()
+    (grace, path) = (world.grace, scenes.upload_path())
+    name = json.object().put("name", long).finish()
+    reply = match field {
+      :village => grace.post("/villages", name)
+      :group => grace.patch("/groups/{world.group}", name)
+      :topic => grace.call_with_bytes("POST", path.replace("harvest", long), "buzz")
+      :language => grace.call_with_bytes("POST", scenes.upload_path(long), "buzz")
+      :recorded_by => grace.call_with_bytes("POST", "{path}&recorded_by={long}", "buzz")
+      :audio_type =>
+        grace.with_header("content-type", "audio/{long}").call_with_bytes("POST", path, "buzz")
+      :video_type =>
+        grace.with_header("content-type", "video/{long}").call_with_bytes("POST", path, "buzz")
+    }
+
+    expect reply.status() == if field is :audio_type | :video_type { 201 } else { 400 }
+    manifest = grace.get("/trips/{world.plan(grace)}/manifest")
+    expect manifest.status() == 200 and not manifest.contains(long)
   })
 }
