@@ -48,7 +48,7 @@ pub fn view(id: Str, note: Note) -> NoteView {
     id,
     label: format.Flat { value: note.label },
     bytes: note.bytes,
-    media_type: note.media_type,
+    media_type: usable_media_type(note.media_type),
     sha256: note.audio?.sha256,
     uploaded_by: note.uploaded_by,
     is_withdrawn: note.audio is none,
@@ -69,9 +69,10 @@ fn check_upload(state: State, tx: Tx, label: Label) {
   }
 }
 
-// Some phones record a voice note in a video container, such as video/3gpp.
-fn media_type_of(request: Request) -> Text {
-  if request.media_type() is some(sent) and sent.cut('/').0 is "audio" | "video" { return sent }
+// Some phones record a voice note in a video container, such as video/3gpp. Replies use this too,
+// since a saved note's type may be of any length.
+fn usable_media_type(sent: Str) -> MediaType {
+  if sent.cut('/').0 is "audio" | "video" and MediaType.of(sent) is some(usable) { return usable }
   "application/octet-stream"
 }
 
@@ -86,7 +87,7 @@ data UploadQuery is http.Query { label: format.Flat<Label> }
 
 // The body is the audio, and the label is in the query.
 fn upload(caller: Officer, edit out: http.Stream, request: Request, query: UploadQuery) {
-  (label, media_type) = (query.label.value, media_type_of(request))
+  (label, media_type) = (query.label.value, usable_media_type(request.media_type() else ""))
   attachments.receive(
     request,
     rules.caller(caller),
@@ -140,7 +141,8 @@ fn show(_: Officer, request: Request, id: Str) -> NoteView {
 fn download(_: Officer, edit out: http.Stream, request: Request, id: Str) {
   note = database.read(request, state => error.found(state.notes.get(id)))
   audio = note.audio else fail error.new(410, "the note was withdrawn", code: "withdrawn")
-  attachments.send(request, database.upload_folder(), audio, note.media_type, id, edit out)
+  media_type = usable_media_type(note.media_type)
+  attachments.send(request, database.upload_folder(), audio, media_type, id, edit out)
 }
 
 // This deletes the audio. The row stays, since trips and receipts refer to it.

@@ -93,3 +93,18 @@ test "a note that has expired in Uganda can't be uploaded, and doesn't count tow
   expect check_upload(state, at_midnight, label_for_day(0)) fails error.Error { status: 400, .. }
   expect check_upload(state, at_midnight, label_for_day(1)) succeeds
 }
+
+test "a saved media type is shown as it is up to 255 bytes, and as unknown past that" {
+  longest = "audio/{"a".repeat(249)}"
+  note = Note {
+    label: label_for_day(0),
+    bytes: 1,
+    media_type: longest,
+    uploaded_by: "",
+    audio: none,
+  }
+
+  expect view("a", note).media_type == longest
+  expect view("a", Note { ..note, media_type: "{longest}a" }).media_type
+    == "application/octet-stream"
+}
