@@ -181,6 +181,28 @@ pub State is saved_state.Stored {
       tx.keeps_rule("a note is never removed, and keeps its label and size", labels_are_fixed)
     proved require kept_labels_are_fixed
 
+    // A load is added up from `bytes`, but it's the audio that goes on the phone.
+    sizes_are_real = notes.all_changes(before.notes, (_, _, now) => {
+      note = now else return true
+      audio = note.audio else return true
+      note.bytes == audio.blob.size
+    })
+
+    kept_sizes_are_real = tx.keeps_rule("a note's size is that of its audio", sizes_are_real)
+    proved require kept_sizes_are_real
+
+    only_own_notes = notes.all_changes(before.notes, (_, was, now) => {
+      (was else now) is some(note)
+        and access.acts_for(tx, note.uploaded_by)
+        and now?.uploaded_by == note.uploaded_by
+    })
+
+    kept_only_own_notes = tx.keeps_rule(
+      "a note keeps its uploader, and only they or a coordinator change it",
+      only_own_notes,
+    )
+    proved require kept_only_own_notes
+
     only_own_trips = trips.all_changes(before.trips, (_, was, now) => {
       (was else now) is some(trip) and access.acts_for(tx, trip.officer)
     })

@@ -1,5 +1,7 @@
 // These tests break each rule in `State.rules` on purpose. The routes never do, so nothing else
 // would notice if a rule were weakened.
+import server/attachments
+
 const today = Date { year: 1970, month: 1, day: 1 }
 const receipt = Receipt { delivered_on: today, recorded_at: Moment.epoch() }
 
@@ -12,7 +14,13 @@ fn sample_state() -> State {
   })
 
   label = Label { language: "lug", topic: "wax", useful_from: today, useful_until: today }
-  state.notes.insert("a", Note { label, bytes: 1, media_type: "", uploaded_by: "", audio: none })
+  state.notes.insert("a", Note {
+    label,
+    bytes: 1,
+    media_type: "",
+    uploaded_by: "okello",
+    audio: none,
+  })
 
   route: Route = [Stop { village: "v", date: today }]
   trip = Trip { officer: "okello", route, load: Load(9), planned_at: Moment.epoch() }
@@ -59,6 +67,24 @@ test "a group stays in a listed village, and labels and visits aren't edited" {
   expect not is_allowed("okello", state => {
     _ = state.visits.update(("t", "g"), visit => visit.notes = Set())
   })
+}
+
+fn may_edit_note(user_id: Str, make_edit: fn(edit Note)) -> Bool {
+  is_allowed(user_id, state => { _ = state.notes.update("a", make_edit) })
+}
+
+test "a note's audio has the size that loads count it at" {
+  expect may_edit_note("okello", note => note.audio = attachments.fake_file("z"))
+  expect not may_edit_note("okello", note => note.audio = attachments.fake_file("buzz"))
+
+  sample = sample_state().notes.get("a") else panic("the sample has it")
+  undercounted = Note { ..sample, audio: attachments.fake_file("buzz") }
+  expect not is_allowed("okello", state => state.notes.insert("b", undercounted))
+}
+
+test "a note stays its uploader's" {
+  expect not may_edit_note("amina", note => note.media_type = "audio/amr")
+  expect not may_edit_note("okello", note => note.uploaded_by = "amina")
 }
 
 test "an officer opens a trip only for themselves, and one at a time" {
