@@ -25,6 +25,13 @@ pub fn plan_trip(edit state: State, edit tx: Tx, route: Route, free_bytes: Size)
       and every note, bytes in trip.load.notes { state.notes.row(note)?.bytes == bytes }
   }
 
+  // An officer with no open trip is refused a valid route only for its number of groups.
+  claim if promises.may_plan(old state, tx.user_id, route, tx.now) {
+    succeeds or fails error.Error { code: "too_many_groups", .. }
+  } else {
+    fails
+  }
+
   claim if succeeds { promises.assigns_only_eligible(old state, state) }
   claim if succeeds { promises.assigns_all_that_fit(old state, state) }
   claim if succeeds { promises.loads_only_assigned(old state, state) }
@@ -91,7 +98,8 @@ fn save_plan(
   state.trips.insert(id, trip)
 }
 
-// Every visit is saved here, so none has a note that its group can't understand or gets too late.
+// Every visit is saved here, so each is at the first stop in its group's village, and none has a
+// note that its group can't understand or gets too late.
 fn add_visit(edit state: State, key: (Text, Text), route: [Stop], take visit: Visit) {
   proved require is_sound(state, key.1, route, visit)
 
@@ -153,6 +161,7 @@ fn recipients(state: State, route: [Stop], notes: [Candidate]) -> List<Recipient
   }
 
   claim if succeeds { packing.are_in_order(result) }
+  claim succeeds or fails error.Error { code: "too_many_groups", .. }
 
   var found = List<Recipient>()
   current = Set.of(notes.map(note => note.id))
@@ -276,8 +285,10 @@ spec fn describes_group(
 
 spec fn is_sound(state: State, group_id: Str, route: [Stop], visit: Visit) -> Bool {
   state.groups.row(group_id) is some(group)
-    and (any stop in route {
-      stop.village == group.profile.village and stop.date == visit.date
+    and visit.village == group.profile.village
+    and (any stop in route { stop.village == visit.village and stop.date == visit.date })
+    and (every stop in route {
+      if stop.village == visit.village { visit.date <= stop.date }
     })
     and every id in visit.notes {
       state.notes.row(id) is some(note)

@@ -1,6 +1,6 @@
 // What the service promises about its plans, in terms of the saved rows. Only proofs use this. It
 // calls none of the planner's code and reads no index, so that a slip there can't also be here.
-import time
+import time { Date }
 import ./state { ReceiptKey, State, Stop, Trip }
 
 pub spec fn is_assigned(state: State, trip: Text, group: Text, note: Text) -> Bool {
@@ -38,6 +38,17 @@ pub spec fn suits(state: State, route: [Stop], group_id: Text, note_id: Text) ->
 
 pub spec fn is_eligible(state: State, route: [Stop], group: Text, note: Text) -> Bool {
   suits(state, route, group, note) and not is_covered(state, group, note)
+}
+
+spec fn day_in_uganda(now: Moment) -> Date { time.date(now + 3h) }
+
+pub spec fn may_plan(state: State, officer: Text, route: [Stop], now: Moment) -> Bool {
+  (every stop in route {
+    state.villages.row(stop.village) is not none and day_in_uganda(now) <= stop.date
+  })
+    and every trip: Text {
+      if is_open(state, trip) { state.trips.row(trip)?.officer != officer }
+    }
 }
 
 pub spec fn added_trip(before: State, after: State, trip: Text) -> Trip? {
@@ -82,6 +93,16 @@ pub spec fn loads_only_assigned(before: State, after: State) -> Bool {
   }
 }
 
+// A delivery is dated by its stop, and never in the future, which would put off the group's turn.
+pub spec fn dates_receipts(before: State, after: State, now: Moment) -> Bool {
+  every key: ReceiptKey {
+    if before.receipts.row(key) is none and after.receipts.row(key) is some(receipt) {
+      before.visits.row((key.2, key.0)) is some(visit)
+        and receipt.delivered_on == min(visit.date, day_in_uganda(now))
+    }
+  }
+}
+
 // Whether the group has a receipt for that day number, or for a later one.
 pub spec fn was_served_since(state: State, group: Text, day: Int) -> Bool {
   any key: ReceiptKey {
@@ -93,7 +114,7 @@ pub spec fn was_served_since(state: State, group: Text, day: Int) -> Bool {
 
 // It has had no delivery on that moment's day in Uganda, or on the 29 days before.
 pub spec fn is_neglected(state: State, group: Text, now: Moment) -> Bool {
-  not was_served_since(state, group, time.date(now + 3h).day_number() - 29)
+  not was_served_since(state, group, day_in_uganda(now).day_number() - 29)
 }
 
 spec fn has_waited_longer(state: State, group: Text, other: Text) -> Bool {

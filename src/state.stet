@@ -253,6 +253,7 @@ pub State is saved_state.Stored {
       proved require promises.assigns_all_that_fit(before, after)
       proved require promises.loads_only_assigned(before, after)
       proved require promises.gives_first_turns(before, after)
+      proved require promises.dates_receipts(before, after, tx.now)
       proved require if promises.is_valid(before) { promises.is_valid(after) }
       proved require if promises.is_valid(before) { promises.closing_frees_notes(before, after) }
     }
