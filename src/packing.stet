@@ -114,9 +114,12 @@ fn rank(notes: [Candidate], groups: [Recipient]) -> List<Candidate> {
     if is_wanted(note, groups) { result.has(note) }
   }
 
+  claim is_best_first(result, groups)
+
   var demands = notes
     .map(note => Demand { note, groups: groups.count(group => group.can_use(note)) })
     .filter(demand => demand.groups > 0)
+  proof outranks_is_an_order(demands)
   demands.sort_with((a, b) => a.outranks(b))
   demands.map(demand => demand.note)
 }
@@ -204,8 +207,17 @@ fn Load.fill(edit self, ranked: [Candidate]) {
   claim if (old self).is_drawn_from(ranked) { @is_drawn_from(ranked) }
   claim every note in ranked { @notes.has(note.id) or @used + note.bytes > @space }
   claim @extends(old self)
+  claim every at in old @notes.size..@notes.size { @took_first_left(at, ranked) }
 
-  for note in ranked { @offer(note) }
+  for done, note in ranked {
+    invariant @extends(old self)
+    invariant every earlier in ranked[..done] { not @could_take(@notes.size, earlier) }
+    invariant every at in old @notes.size..@notes.size { @took_first_left(at, ranked) }
+
+    spec earlier = self
+    @offer(note)
+    proof keeps_taking_first(earlier, self, old @notes.size, ranked, done)
+  }
 }
 
 pub fn pack(notes: [Candidate], groups: [Recipient], space: Size, today: Date) -> Load {
@@ -233,10 +245,18 @@ pub fn pack(notes: [Candidate], groups: [Recipient], space: Size, today: Date) -
   // Nobody jumps the queue.
   claim if are_in_order(groups) { result.respects_turns(notes, groups, today) }
 
+  // After the first turns, no note is loaded while one with more groups per byte could be.
+  claim result.is_greedy_from(
+    first_turns(rank(notes, groups), groups, space, today).notes.size,
+    notes,
+    groups,
+  )
+
   ranked = rank(notes, groups)
   var load = first_turns(ranked, groups, space, today)
   spec turns = load
   load.fill(ranked)
+  proof first_left_is_best(load, turns.notes.size, ranked, notes, groups)
   prove every group in groups {
     if are_in_order(groups) and is_neglected(group.last_served, today) {
       load.respects_turn(group, notes, groups)
@@ -251,6 +271,49 @@ pub fn pack(notes: [Candidate], groups: [Recipient], space: Size, today: Date) -
 
 spec fn is_wanted(note: Candidate, groups: [Recipient]) -> Bool {
   any group in groups { group.can_use(note) }
+}
+
+spec fn reach(note: Candidate, groups: [Recipient]) -> Int {
+  groups.count(group => group.can_use(note))
+}
+
+// Whether more groups can use the note, per byte, than can use the other.
+spec fn is_better(note: Candidate, other: Candidate, groups: [Recipient]) -> Bool {
+  reach(note, groups) * other.bytes > reach(other, groups) * note.bytes
+}
+
+spec fn is_best_first(ranked: [Candidate], groups: [Recipient]) -> Bool {
+  every later in 0..ranked.size {
+    every at in 0..later { not is_better(ranked[later], ranked[at], groups) }
+  }
+}
+
+// Whether the load's first `count` notes lack this one, and leave room for it.
+spec fn Load.could_take(self, count: Int, note: Candidate) -> Bool {
+  require 0 <= count <= @notes.size
+
+  not @notes.keys()[..count].has(note.id) and @notes.values()[..count].sum() + note.bytes <= @space
+}
+
+spec fn Load.took_first_left(self, at: Int, ranked: [Candidate]) -> Bool {
+  require 0 <= at < @notes.size
+
+  any i in 0..ranked.size {
+    ranked[i].id == @notes.keys()[at]
+      and every earlier in 0..i { not @could_take(at, ranked[earlier]) }
+  }
+}
+
+spec fn Load.is_greedy_from(self, start: Int, notes: [Candidate], groups: [Recipient]) -> Bool {
+  require 0 <= start
+
+  every at in start..@notes.size {
+    any chosen in notes {
+      chosen.id == @notes.keys()[at] and every note in notes {
+        if is_better(note, chosen, groups) { not @could_take(at, note) }
+      }
+    }
+  }
 }
 
 spec fn Load.is_drawn_from(self, notes: [Candidate]) -> Bool {

@@ -43,6 +43,11 @@ test "groups per byte decide, and not size or reach alone" {
   expect packed([new_note("wide", 13), new_note("small", 4, "ach")], groups, 13) == ["small"]
 }
 
+test "one byte decides between the largest recordings" {
+  notes = [new_note("a", max_note_bytes, until: 2), new_note("b", max_note_bytes - 1)]
+  expect packed(notes, [new_group("g")], max_note_bytes) == ["b"]
+}
+
 test "a note that doesn't fit makes way for a worse one that does" {
   groups = [new_group("g"), new_group("h"), new_group("i", "ach")]
   expect packed([new_note("best", 6), new_note("next", 5, "ach")], groups, 5) == ["next"]
