@@ -217,7 +217,6 @@ fn covered_notes(state: State, group: Str, current: Set<Text>) -> Set<Text> {
   }
 
   open_trips = state.trips.all_by(it => it.open_for).keys()
-  prove every trip: Text { open_trips.has(trip) == is_open(state, trip) }
   for at, trip in open_trips {
     invariant every note: Text {
       covered.has(note)

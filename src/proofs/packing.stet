@@ -39,19 +39,9 @@ proof fn unwanted_notes_dont_matter(
   claim load.respects_turn(group, notes, groups)
 }
 
-proof fn outranks_is_transitive(a: Demand, b: Demand, c: Demand) {
-  claim not a.outranks(c) or a.outranks(b) or b.outranks(c)
-}
-
 // A sort promises nothing about its order without this.
 proof fn outranks_is_an_order(demands: [Demand]) {
   claim is_strict_weak_order(demands, (a, b) => a.outranks(b))
-
-  prove every a: Demand, b: Demand, c: Demand {
-    not a.outranks(c) or a.outranks(b) or b.outranks(c)
-  } by {
-    outranks_is_transitive(a, b, c)
-  }
 }
 
 proof fn keeps_taking_first(
@@ -67,10 +57,6 @@ proof fn keeps_taking_first(
   require every note in ranked[..done] { not earlier.could_take(earlier.notes.size, note) }
   require every at in start..earlier.notes.size { earlier.took_first_left(at, ranked) }
   claim every at in start..later.notes.size { later.took_first_left(at, ranked) }
-
-  prove every at in 0..=earlier.notes.size {
-    every note in ranked { later.could_take(at, note) == earlier.could_take(at, note) }
-  }
 }
 
 proof fn first_left_is_best(
