@@ -78,7 +78,9 @@ for up to 200 items. On a poor connection, send a write with an `Idempotency-Key
 retry isn't done twice.
 
 The limits are 50 MB a recording, 20 GB of audio an officer, 5,000 notes that haven't expired, 50
-languages a group, 200 stops and 100 groups a route, and 5,000 receipts a request.
+languages a group, 200 stops and 100 groups a route, and 5,000 receipts a request. Past trips
+and receipts stay in memory, so allow about 100 bytes each time a note is assigned to a group, and
+250 for each receipt.
 
 ## What's proved, and what's tested
 
@@ -89,7 +91,7 @@ the promises below about plans, in terms of the saved rows.
 
 Proved of what's saved, whichever route saves it:
 - A trip's load lists each note once, and their stored sizes add up to no more than the trip's free
-  space. Each of them is assigned to some group.
+  space. Each of them is assigned to some group. A note is saved with the size of its audio.
 - A group is assigned only notes that are on that trip's phone, and that were eligible for it when
   the trip was planned. No two open trips are bringing a group the same note.
 - A new trip assigns each group every eligible note, except those too large for the space left.
@@ -98,12 +100,19 @@ Proved of what's saved, whichever route saves it:
 - Until a neglected group has a note, or none for it fits, every note loaded is for that group or
   one ahead of it. A group is ahead if its receipts show a longer wait, or the same wait and a lower
   id.
-- A receipt is never changed or removed, and is for a note that its trip had for that group. The
-  only change to a planned trip is that it closes.
-- Only a trip's officer or a coordinator can close it, or hand in its receipts.
+- A receipt is never changed or removed, and is for a note that its trip had for that group. It's
+  dated by its stop, or by the day that it came if that's earlier. The only change to a planned trip
+  is that it closes.
+- Only a trip's officer or a coordinator can close it, or hand in its receipts. Only a note's
+  uploader or a coordinator can withdraw it.
 
 Proved of the functions that plan, settle and close a trip:
-- A trip is saved with the route and the free space that the planner was given.
+- An officer with no open trip isn't refused a route of listed villages and dates that haven't
+  passed, except with `too_many_groups`.
+- A trip is saved with the route and the free space that the planner was given. Each visit is at the
+  earliest stop in its group's village.
+- After the first turns, the packer never loads a note while one with more groups per byte is still
+  left and fits.
 - Its officer or a coordinator isn't refused a closing, or a batch of receipts for assigned notes.
   The trip is then closed, or every receipt in the batch is saved, and no other.
 
@@ -117,10 +126,11 @@ Only checked at run time, by the store's unique indexes, and tested:
 - An officer has one open trip, a recording is one note, and a village's name is its own.
 
 Only tested:
-- The order by groups per byte, its ties, that a turn is the group's best note and just one, and
-  that a group that was listed earlier has a lower id. Both the packer and the whole server are
-  compared with slow models.
-- That a valid route is accepted, and how a receipt is dated.
+- Ties in groups per byte, that the packer is given each group just once, that a turn is the group's
+  best note and just one, and that a group that was listed earlier has a lower id. Both the packer
+  and the whole server are compared with slow models.
+- That only a route of over 100 groups gets `too_many_groups`, and that expired and withdrawn notes
+  don't slow a plan down.
 - Officers who plan, hand in receipts and close trips at the same time.
 - Signing in, the other permissions, what an upload needs, and what replies show, including the
   manifest and a group's `is_neglected`.
