@@ -1,38 +1,54 @@
 # Notes
 
 ## Open questions
-- **How long must trips and receipts be kept, and may an officer plan any number of trips?** Here
-  they all stay in memory for good, with no quota. The largest trip takes about 45 MB, so an officer
-  who plans and closes 15 of them fills a 1 GB server. Others' plans and receipts can then get 507
-  until it's given more memory. Old trips could be dropped, but would then take no late receipts.
-- **Should each officer have a share of the 5,000 current notes?** Here one can use them all, and
-  nobody else can upload until some expire or are withdrawn.
-- **Who is neglected, and what is a first turn?** Here it's a group with no receipt for 30 days, or
-  none ever. Its turn is one note, and whoever has waited longest goes first. That note is its best
-  by groups per byte, even where a smaller one would leave room for the next neglected group.
-- **Is a note in time if it arrives before its first useful day?** Here it is, since the next visit
-  may be too late. So a note for a later season competes for space with one for today.
-- **Does the topic limit who can use a note?** Here it doesn't. It's a label to show and search by.
-- **Should a forgotten trip close by itself?** Here it doesn't. It holds its notes until its officer
-  or a coordinator closes it, even if its officer is disabled, or its stop is years away and another
-  officer is going tomorrow.
-- **Should a group get a recording again after its label is corrected?** Here it does, since a new
-  upload is a new note. Receipts could follow the recording, but it couldn't then go out next season.
-- **What is a receipt?** Here it's the officer's word that a group got a note. Groups sign nothing.
+None. The owner has decided the eight earlier ones, which are the first of the other rules below.
 
 ## Rules that must always hold
 1. My load never takes more than the free space that I declared.
 2. I carry a note once, however many villages it's for.
 3. A group is only assigned a note that it understands, and that reaches it by its last useful day.
-4. Neglected groups get their turn before any space goes to the rest. Then the notes that the most
-   groups can use per byte go first, and no usable note stays behind while there's room for it.
+4. Neglected groups get their turn before any space goes to requests or to the rest. Requests come
+   next. Then the notes that the most groups can use per byte go first, and no usable note stays
+   behind while there's room for it.
 5. A group isn't assigned a note that it already has, or that an open trip is bringing it.
 6. Only a receipt makes a note delivered, and a receipt is never lost. Without one, the note can be
    sent to that group again once the trip closes.
 7. Only I or a coordinator can hand in receipts for my trip, or close it.
 8. Only I or a coordinator can withdraw my note.
+9. After the first turns, no space goes to notes that nobody asked for while a waiting request on
+   the route has nothing in the load and an eligible note for it fits.
+10. Only a receipt answers a request, and it then stays answered. Without one, it waits again once
+    the trips carrying its answer close, unless it was cancelled. Only trips that were planned after
+    it was entered count toward it.
+11. A group has at most three requests waiting or on the way, each on a different topic.
+12. Only I or a coordinator can cancel a request that I entered.
 
 ## Other rules
+Decided by the owner:
+- Officers are trusted staff. Trips and receipts are kept for good, with no quota.
+- Officers have no shares of the 5,000 current notes, so one may use them all.
+- A group is neglected if it has had no receipt for 30 days, or none ever. Its first turn is one
+  note, and whoever has waited longest goes first. That note is its best by groups per byte, even
+  where a smaller one would leave room for the next neglected group.
+- A note is in time if it arrives before its first useful day, so one for a later season competes
+  for space with one for today.
+- A topic doesn't limit who can use a note.
+- A trip never closes by itself. It holds its notes until its officer or a coordinator closes it,
+  even if its officer is disabled or its stop is years away.
+- A recording that's uploaded again with a corrected label also goes to the groups that had it.
+- A receipt is the officer's word that a group got a note. Groups sign nothing.
+
+About requests:
+- A request shows its topic as it was typed.
+- A trip that's planned while a request is on the way doesn't list it, but still counts toward it if
+  it happens to bring the group a note on the topic.
+- A receipt answers a request even if its note has since expired or been withdrawn. A note that
+  expires on an open trip keeps the request on the way.
+- A request that's passed over, or whose notes don't fit, still takes its group's place in that
+  round. One with no eligible note takes none.
+- Filtering the list by a group that isn't listed gives an empty page.
+
+About the rest:
 - Village names are unique, whatever their case, so add the district to tell two apart. An extra
   space inside a name makes it another name, and a village can't be renamed.
 - An upload is refused if it's empty, or if its last useful day has passed. The audio isn't decoded.
