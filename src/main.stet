@@ -15,6 +15,7 @@ import ./accounts
 import ./groups
 import ./notes
 import ./receipts
+import ./requests
 import ./state { database }
 import ./trips
 import ./villages
@@ -28,6 +29,7 @@ fn add_routes(edit router: http.Router<Text>) {
   notes.add_routes(edit router)
   trips.add_routes(edit router)
   receipts.add_routes(edit router)
+  requests.add_routes(edit router)
   router.health("/healthz", () => true)
 }
 

@@ -20,6 +20,7 @@ fn set_up(name: Str) -> Customer {
   group = add_group(grace, village, ["lug"])
   note = add_note(officer, "{name} advice")
   _ = add_note(officer, "more {name} advice")
+  _ = created_id(scenes.ask(officer, group, "harvest"))
   first = created_id(plan_trip(officer, [(village, "2027-03-02")]))
   expect officer.post("/trips/{first}/close", "").status() == 200
   second = created_id(plan_trip(officer, [(village, "2027-03-09")]))
@@ -28,7 +29,7 @@ fn set_up(name: Str) -> Customer {
   Customer {
     people: [officer],
     staff: [grace],
-    staff_only: ["POST PUT /officers/*", "POST /villages", "POST PATCH /groups/*"],
+    staff_only: ["POST PUT /officers/*", "POST /villages", "POST /groups", "PATCH /groups/:id"],
     leavers: [(spare, spare.new_request("POST", "/logout", ""))],
   }
 }

@@ -110,3 +110,7 @@ pub fn send_receipts(client: TestClient, trip: Str, group: Str, notes: [Text]) -
   receipts = notes.map(note => SentReceipt { group, note })
   client.post("/trips/{trip}/receipts", json.object().put("receipts", receipts).finish())
 }
+
+pub fn ask(client: TestClient, group: Str, topic: Str) -> Reply {
+  client.post("/groups/{group}/requests", json.object().put("topic", topic).finish())
+}

@@ -103,6 +103,30 @@ pub ReceiptIndexes is store.Indexes<ReceiptKey, Receipt> {
   }
 }
 
+pub const max_open_requests = 3  // for each group
+
+pub type Outcome = answered | cancelled
+
+// A group's request for advice on a topic. It's open until it has an outcome.
+pub data AdviceRequest {
+  group: Text,
+  topic: Name,
+  entered_by: Text,
+  entered_at: Moment,
+  outcome: Outcome? = none,
+}
+
+// These have just the open requests, so that planning never meets the others.
+pub data RequestIndexes { open_for: store.Index<Text>, open_topic: store.Index<(Text, Text)> }
+
+pub RequestIndexes is store.Indexes<Text, AdviceRequest> {
+  fn add_keys(edit self, _id: Text, asked: AdviceRequest) {
+    if asked.outcome is not none { return }
+    @open_for.add(asked.group)
+    @open_topic.add_unique((asked.group, unicode.name_key(asked.topic)))
+  }
+}
+
 pub type State {
   pub villages: store.Table<Text, Village, store.InMemory, VillageIndexes> = store.Table(),
   pub groups: store.Table<Text, Group, store.InMemory, GroupIndexes> = store.Table(),
@@ -110,6 +134,7 @@ pub type State {
   pub trips: store.Table<Text, Trip, store.InMemory, TripIndexes> = store.Table(),
   pub visits: store.Table<(Text, Text), Visit> = store.Table(),  // by trip and group
   pub receipts: store.Table<ReceiptKey, Receipt, store.InMemory, ReceiptIndexes> = store.Table(),
+  pub requests: store.Table<Text, AdviceRequest, store.InMemory, RequestIndexes> = store.Table(),
 }
 
 pub State is store.Tables
@@ -158,7 +183,7 @@ pub State is saved_state.Stored {
 
   fn rules(before: State, after: State, edit tx: Tx) {
     // A new table won't compile until it's listed here.
-    State { villages, groups, notes, trips, visits, receipts } = after
+    State { villages, groups, notes, trips, visits, receipts, requests } = after
 
     villages_stay = villages.all_changes(before.villages, (_, _, now) => now is not none)
     kept_villages_stay = tx.keeps_rule("a village is never removed", villages_stay)
@@ -246,6 +271,49 @@ pub State is saved_state.Stored {
       only_own_receipts,
     )
     proved require kept_only_own_receipts
+
+    requests_start_open = requests.all_changes(before.requests, (_, was, now) => {
+      was is not none
+        or (now is some(asked)
+          and asked.outcome is none
+          and asked.entered_by == tx.user_id
+          and groups.has(asked.group))
+    })
+
+    kept_requests_start_open = tx.keeps_rule(
+      "a new request is open, is for a listed group, and names who entered it",
+      requests_start_open,
+    )
+    proved require kept_requests_start_open
+
+    requests_only_end = requests.all_changes(before.requests, (_, was, now) => {
+      asked = was else return true
+      asked.outcome is none and now == AdviceRequest { ..asked, outcome: now?.outcome }
+    })
+
+    kept_requests_only_end =
+      tx.keeps_rule("the only change to a request is that it gets its outcome", requests_only_end)
+    proved require kept_requests_only_end
+
+    only_own_requests = requests.all_changes(before.requests, (_, _, now) => {
+      asked = now else return true
+      asked.outcome != :cancelled or access.acts_for(tx, asked.entered_by)
+    })
+
+    kept_only_own_requests =
+      tx.keeps_rule("only whoever entered a request or a coordinator cancels it", only_own_requests)
+    proved require kept_only_own_requests
+
+    few_requests = requests.all_new_values(
+      before.requests,
+      asked => asked.group,
+      group => {
+        requests.count_by(it => it.open_for, group) <= max_open_requests
+      },
+    )
+
+    kept_few_requests = tx.keeps_rule("a group has at most three open requests", few_requests)
+    proved require kept_few_requests
 
     // These are about rows that a change may not have read, so they're proved and never run.
     if not tx.skips_proof {

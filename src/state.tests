@@ -5,7 +5,15 @@ import server/attachments
 const today = Date { year: 1970, month: 1, day: 1 }
 const receipt = Receipt { delivered_on: today, recorded_at: Moment.epoch() }
 
-// Okello's open trip "t" has notes "a" and "b" for group "g", and a receipt for "a".
+const wax = AdviceRequest {
+  group: "g",
+  topic: "wax",
+  entered_by: "okello",
+  entered_at: Moment.epoch(),
+}
+
+// Okello's open trip "t" has notes "a" and "b" for group "g", and a receipt for "a". The group has
+// an open request "r", and one with each outcome.
 fn sample_state() -> State {
   var state = State {}
   state.villages.insert("v", Village { name: "Kasana" })
@@ -28,6 +36,11 @@ fn sample_state() -> State {
   state.trips.insert("closed", Trip { ..trip, closed_at: Moment.epoch() - 1h })
   state.visits.insert(("t", "g"), Visit { village: "v", date: today, notes: Set.of(["a", "b"]) })
   state.receipts.insert(("g", "a", "t"), receipt)
+  state.requests.insert("r", wax)
+  for outcome in Outcome.all {
+    state.requests.insert(outcome.name, AdviceRequest { ..wax, outcome })
+  }
+
   state
 }
 
@@ -113,4 +126,34 @@ test "a receipt comes from its trip's officer, is for an assigned note, and stay
 
   later = Receipt { ..receipt, recorded_at: Moment.epoch() + 1h }
   expect not is_allowed("okello", state => state.receipts.put(("g", "a", "t"), later))
+}
+
+fn may_put_request(user_id: Str, id: Str, asked: AdviceRequest) -> Bool {
+  is_allowed(user_id, state => state.requests.put(id, asked))
+}
+
+test "a new request is open, is for a listed group, and is its officer's" {
+  pests = AdviceRequest { ..wax, topic: "pests" }
+  expect may_put_request("okello", "s", pests) and not may_put_request("amina", "s", pests)
+  expect not may_put_request("okello", "s", AdviceRequest { ..pests, group: "h" })
+  expect not may_put_request("okello", "s", AdviceRequest { ..pests, outcome: :answered })
+}
+
+test "a group can't have a fourth open request" {
+  for count in 2..=3 {
+    expect (count == 2) == is_allowed("okello", state => {
+      for i in 0..count {
+        state.requests.insert("s{i}", AdviceRequest { ..wax, topic: "{i}" })
+      }
+    })
+  }
+}
+
+test "a request only ends, just once, and isn't cancelled by another officer" {
+  cancelled = AdviceRequest { ..wax, outcome: :cancelled }
+  expect may_put_request("okello", "r", cancelled) and not may_put_request("amina", "r", cancelled)
+  expect not may_put_request("okello", "r", AdviceRequest { ..wax, topic: "pests" })
+  expect not may_put_request("okello", "answered", cancelled)
+  expect Outcome.all.all(outcome => not may_put_request("okello", outcome.name, wax))
+  expect not is_allowed("okello", state => state.requests.remove("r"))
 }

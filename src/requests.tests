@@ -1,0 +1,80 @@
+import tasks
+import server/scenarios { Reply }
+import ./scenes { District, add_group, created_id, new_officer, set_up_district, with_server }
+
+with scenarios
+
+// Okello enters a request for the district's first group, unless another is given.
+fn asks(world: District, topic: Str, group: Str? = none) -> Text {
+  created_id(scenes.ask(world.okello, group else world.group, topic))
+}
+
+fn status(world: District, id: Str) -> Text { world.grace.get("/requests/{id}").text_at("status") }
+
+fn conflict(reply: Reply) -> Text {
+  expect reply.status() == 409
+  reply.text_at("error")
+}
+
+test "a request shows who entered it, when, and its topic as it was typed" {
+  with_server(() => {
+    world = set_up_district()
+    amina = scenes.add_officer(world.grace, "amina")
+    reply = scenes.ask(scenes.log_in("amina"), world.group, "Pests")
+    expect reply.text_at("group") == world.group and reply.text_at("topic") == "Pests"
+    expect reply.text_at("entered_by") == amina and reply.text_at("status") == "waiting"
+    expect reply.text_at("entered_at").starts_with("2027-03-01T09")
+    expect world.okello.get("/requests/{created_id(reply)}").body == reply.body
+  })
+}
+
+test "an unknown group or request gets 404, and a topic is limited like a note's" {
+  with_server(() => {
+    world = set_up_district()
+    okello = world.okello
+    expect scenes.ask(okello, "nobody", "pests").status() == 404
+    expect okello.get("/requests/nothing").status() == 404
+    expect okello.delete("/requests/nothing").status() == 404
+    for topic in ["", " \u{a0}", "a".repeat(201)] {
+      expect scenes.ask(okello, world.group, topic).status() == 400
+    }
+
+    _ = asks(world, "a".repeat(200))
+  })
+}
+
+test "a group has three requests on different topics, and cancelling one makes room" {
+  with_server(() => {
+    world = set_up_district()
+    okello = world.okello
+    (pests, wax, _) = (asks(world, "pests"), asks(world, "wax"), asks(world, "hives"))
+    for topic in ["WAX", " wax "] {
+      expect conflict(scenes.ask(okello, world.group, topic)) == "duplicate"
+    }
+
+    expect conflict(scenes.ask(okello, world.group, "queens")) == "too_many_requests"
+    _ = asks(world, "wax", add_group(world.grace, world.kasana, ["lug"]))
+
+    amina = new_officer(world.grace, "amina")
+    expect amina.delete("/requests/{wax}").status() == 403 and status(world, wax) == "waiting"
+    for _ in 0..2 { expect okello.delete("/requests/{wax}").status() == 204 }
+    expect amina.delete("/requests/{wax}").status() == 403 and status(world, wax) == "cancelled"
+    _ = asks(world, "queens")
+
+    expect world.grace.delete("/requests/{pests}").status() == 204
+    _ = asks(world, "pests")
+  })
+}
+
+test "officers who ask at once can't repeat a topic or enter a fourth request" {
+  with_server(() => {
+    world = set_up_district()
+    (officers, topics) = ([world.okello, world.grace], ["wax", "WAX", "pests", "hives", "queens"])
+    replies = simulate(only: [], () => {
+      tasks.map_index(topics.size, i => scenes.ask(officers[i % 2], world.group, topics[i]))
+    })
+
+    expect replies.map(reply => reply.status()).sorted() == [201, 201, 201, 409, 409]
+    expect replies[..2].any(reply => reply.status() == 409)
+  })
+}
