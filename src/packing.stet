@@ -15,16 +15,21 @@ pub type Language = Text
     "must be an ISO 639-3 code, such as lug"
 
 // A note that could be carried. `recorded_by` is the id of the group that made it, if that's known.
+// Topics are matched exactly here, so each is its `unicode.name_key`.
 pub data Candidate {
   id: Text,
   bytes: NoteSize,
   language: Language,
+  topic: Text,
   useful_until: Date,
   recorded_by: Text? = none,
 }
 
+// A request that's waiting, or else on the way.
+pub data OpenRequest { id: Text, topic: Text, is_waiting: Bool }
+
 // A group on the route. `covered` has the candidates that it has received, or that an open trip is
-// bringing it.
+// bringing it. Its oldest request is first.
 pub data Recipient {
   id: Text,
   village: Text,
@@ -32,6 +37,7 @@ pub data Recipient {
   arrival: Date,
   covered: Set<Text> = Set(),
   last_served: Date? = none,
+  requests: List<OpenRequest> = [],
 }
 
 pub fn is_neglected(last_served: Date?, today: Date) -> Bool {

@@ -5,7 +5,7 @@ fn in_days(days: Int) -> Date {
 }
 
 fn new_note(id: Str, bytes: NoteSize, language: Str = "lug", until: Int = 30) -> Candidate {
-  Candidate { id, bytes, language, useful_until: in_days(until) }
+  Candidate { id, bytes, language, topic: "harvest", useful_until: in_days(until) }
 }
 
 fn new_group(id: Str, language: Str = "lug", arrival: Int = 1) -> Recipient {

@@ -1,11 +1,12 @@
 // Plans a trip: gathers the facts from the store, packs a load, and saves who is to get what.
 import error
 import time { Date }
+import unicode
 import server/saved_state { Tx }
 import ./calendar
-import ./packing { Candidate, Load, Recipient }
+import ./packing { Candidate, Load, OpenRequest, Recipient }
 import ./promises { has_received, is_assigned, is_covered, is_eligible, is_open }
-import ./state { Route, State, Stop, Trip, Visit }
+import ./state { Answer, Route, State, Stop, Trip, Visit }
 
 part proofs/planning
 
@@ -86,16 +87,26 @@ fn save_plan(
           or (other == id and hands_over(trip.load, notes, groups[..at], group_id, note)))
     }
 
+    assigned = trip.load.notes_for(group, notes)
     visit = Visit {
       village: group.village,
       date: group.arrival,
-      notes: trip.load.notes_for(group, notes),
+      answers: group.requests.map(asked => answer_to(asked, assigned, notes)),
+      notes: assigned,
     }
 
     add_visit(edit state, (id, group.id), trip.route, visit)
   }
 
   state.trips.insert(id, trip)
+}
+
+fn answer_to(asked: OpenRequest, assigned: Set<Text>, notes: [Candidate]) -> Answer {
+  on_topic: List<Text> = notes.filter_map(note => {
+    if note.topic == asked.topic and assigned.has(note.id) { note.id } else { none }
+  })
+
+  Answer { request: asked.id, was_waiting: asked.is_waiting, notes: Set.of(on_topic) }
 }
 
 // Every visit is saved here, so each is at the first stop in its group's village, and none has a
@@ -131,6 +142,7 @@ fn candidates(state: State, today: Date) -> List<Candidate> {
     id,
     bytes: note.bytes,
     language: note.label.language,
+    topic: unicode.name_key(note.label.topic),
     useful_until: note.label.useful_until,
     recorded_by: note.label.recorded_by,
   })
@@ -191,11 +203,20 @@ fn recipients(state: State, route: [Stop], notes: [Candidate]) -> List<Recipient
         arrival,
         covered: covered_notes(state, id, current),
         last_served: state.last_served(id),
+        requests: open_requests(state, id),
       })
     }
   }
 
   found.sorted_by(group => group.id)
+}
+
+fn open_requests(state: State, group: Str) -> List<OpenRequest> {
+  state.requests.all_with_key(it => it.open_for, group).to_list().map(((id, asked)) => OpenRequest {
+    id,
+    topic: unicode.name_key(asked.topic),
+    is_waiting: state.status_of(id, asked) is :waiting,
+  })
 }
 
 fn has_receipt_for(state: State, group: Str, note: Str) -> Bool {
@@ -216,7 +237,7 @@ fn covered_notes(state: State, group: Str, current: Set<Text>) -> Set<Text> {
     if has_receipt_for(state, group, note) { covered.add(note) }
   }
 
-  open_trips = state.trips.all_by(it => it.open_for).keys()
+  open_trips = state.open_trips()
   for at, trip in open_trips {
     invariant every note: Text {
       covered.has(note)

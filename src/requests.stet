@@ -5,22 +5,12 @@ import server/http { Request, Response }
 import server/saved_state { Tx }
 import server/verbs { Verbs }
 import ./access { Officer }
-import ./state { database, max_open_requests, AdviceRequest, Name, State }
+import ./state { database, max_open_requests, AdviceRequest, Name, State, Status }
 
 pub fn add_routes(edit router: http.Router<Text>) {
   router.write("POST /groups/:id/requests", ask)
   router.read("GET /requests/:id", show)
   router.write("DELETE /requests/:id", cancel)
-}
-
-type Status = waiting | on_the_way | answered | cancelled
-
-fn status_of(asked: AdviceRequest) -> Status {
-  match asked.outcome {
-    some(:cancelled) => :cancelled
-    some(:answered) => :answered
-    none => :waiting
-  }
 }
 
 data RequestView is Json {
@@ -32,18 +22,20 @@ data RequestView is Json {
   status: Status,
 }
 
-fn view(id: Str, asked: AdviceRequest) -> RequestView {
+fn view(state: State, id: Str, asked: AdviceRequest) -> RequestView {
   RequestView {
     id,
     group: asked.group,
     topic: asked.topic,
     entered_by: asked.entered_by,
     entered_at: asked.entered_at,
-    status: status_of(asked),
+    status: state.status_of(id, asked),
   }
 }
 
-fn find_view(state: State, id: Str) -> RequestView { view(id, error.found(state.requests.get(id))) }
+fn find_view(state: State, id: Str) -> RequestView {
+  view(state, id, error.found(state.requests.get(id)))
+}
 
 data NewRequest is Json { topic: Name }
 

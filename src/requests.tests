@@ -1,6 +1,9 @@
 import tasks
 import server/scenarios { Reply }
-import ./scenes { District, add_group, created_id, new_officer, set_up_district, with_server }
+import ./scenes {
+  District, ListedRequest, add_group, close_trip, created_id, listed_requests, new_officer,
+  set_up_district, with_server,
+}
 
 with scenarios
 
@@ -10,6 +13,17 @@ fn asks(world: District, topic: Str, group: Str? = none) -> Text {
 }
 
 fn status(world: District, id: Str) -> Text { world.grace.get("/requests/{id}").text_at("status") }
+
+fn note_on(
+  world: District,
+  topic: Str,
+  bytes: Size,
+  language: Str = "lug",
+  until: Str = "2027-04-30",
+) -> Text {
+  path = scenes.upload_path(language, until, topic)
+  created_id(world.okello.call_with_bytes("POST", path, topic.pad_end(bytes)))
+}
 
 fn conflict(reply: Reply) -> Text {
   expect reply.status() == 409
@@ -76,5 +90,48 @@ test "officers who ask at once can't repeat a topic or enter a fourth request" {
 
     expect replies.map(reply => reply.status()).sorted() == [201, 201, 201, 409, 409]
     expect replies[..2].any(reply => reply.status() == 409)
+  })
+}
+
+test "a request is on the way only while an open trip has a note for it that isn't withdrawn" {
+  with_server(() => {
+    world = set_up_district()
+    okello = world.okello
+    notes: List<Text> = [note_on(world, "pests", 10), note_on(world, "PESTS", 20)]
+    _ = note_on(world, "harvest", 10)
+    (wax, pests) = (asks(world, "wax"), asks(world, "Pests"))
+    first = world.plan(okello)
+    expect listed_requests(okello, first, world.group) == [
+      ListedRequest { id: wax, topic: "wax", notes: [] },
+      ListedRequest { id: pests, topic: "Pests", notes },
+    ]
+    expect status(world, wax) == "waiting" and status(world, pests) == "on_the_way"
+    expect conflict(scenes.ask(okello, world.group, "pests")) == "duplicate"
+    close_trip(okello, first)
+    expect status(world, pests) == "waiting"
+
+    _ = world.plan(okello)
+    for note in notes {
+      expect status(world, pests) == "on_the_way"
+      expect okello.delete("/notes/{note}").status() == 204
+    }
+
+    expect status(world, pests) == "waiting"
+  })
+}
+
+test "asking and cancelling change no existing trip" {
+  with_server(() => {
+    world = set_up_district()
+    okello = world.okello
+    _ = (note_on(world, "pests", 10), note_on(world, "wax", 10))
+    pests = asks(world, "pests")
+    trip = world.plan(okello)
+    planned = okello.get("/trips/{trip}/manifest").body
+
+    expect okello.delete("/requests/{pests}").status() == 204
+      and status(world, pests) == "cancelled"
+    for topic in ["pests", "wax"] { expect status(world, asks(world, topic)) == "waiting" }
+    expect okello.get("/trips/{trip}/manifest").body == planned
   })
 }

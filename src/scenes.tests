@@ -44,8 +44,12 @@ pub fn add_group(client: TestClient, village: Str, languages: List<Text>) -> Tex
   created_id(client.post("/groups", body.finish()))
 }
 
-pub fn upload_path(language: Str = "lug", until: Str = "2027-12-31") -> Text {
-  "/notes?language={language}&topic=harvest&useful_from=2027-02-01&useful_until={until}"
+pub fn upload_path(
+  language: Str = "lug",
+  until: Str = "2027-12-31",
+  topic: Str = "harvest",
+) -> Text {
+  "/notes?language={language}&topic={topic}&useful_from=2027-02-01&useful_until={until}"
 }
 
 pub fn add_note(
@@ -73,9 +77,20 @@ pub fn loaded(client: TestClient, trip: Str) -> List<Text> {
 
 // The notes that a trip's manifest lists for a group, with that status.
 pub fn assigned(client: TestClient, trip: Str, group: Str, status: Str = "pending") -> List<Text> {
+  visit_field<List<Text>>(client, trip, group, status)
+}
+
+pub data ListedRequest { id: Text, topic: Text, notes: List<Text> }
+pub ListedRequest is json.Json
+
+pub fn listed_requests(client: TestClient, trip: Str, group: Str) -> List<ListedRequest> {
+  visit_field<List<ListedRequest>>(client, trip, group, "requests")
+}
+
+fn visit_field<T: json.Json + Owned>(client: TestClient, trip: Str, group: Str, name: Str) -> T {
   manifest = json.parse(client.get("/trips/{trip}/manifest").body)
   for visit in manifest.at("visits").items() {
-    if visit.at("group").text() == group { return visit.at(status).decode<List<Text>>() }
+    if visit.at("group").text() == group { return visit.at(name).decode<T>() }
   }
 
   panic("the trip doesn't visit that group")

@@ -88,8 +88,12 @@ pub TripIndexes is store.Indexes<Text, Trip> {
   }
 }
 
-// The notes that one trip is to hand to one group.
-pub data Visit { village: Text, date: Date, notes: Set<Text> }
+// A visit's notes on the topic of one request, possibly none.
+pub data Answer { request: Text, was_waiting: Bool, notes: Set<Text> }
+
+// The notes that one trip is to hand to one group. It has an answer for each request that the group
+// had open when the trip was planned, oldest first, and so it counts toward no later one.
+pub data Visit { village: Text, date: Date, notes: Set<Text>, answers: List<Answer> = [] }
 
 pub type ReceiptKey = (Text, Text, Text)  // group, note and trip
 pub data Receipt { delivered_on: Date, recorded_at: Moment }
@@ -173,6 +177,32 @@ pub fn State.last_served(self, group: Str) -> Date? {
   }
 
   latest.first()?.delivered_on
+}
+
+pub type Status = waiting | on_the_way | answered | cancelled
+
+pub fn State.status_of(self, id: Str, asked: AdviceRequest) -> Status {
+  match asked.outcome {
+    some(:cancelled) => :cancelled
+    some(:answered) => :answered
+    none => if @open_trips().any(trip => @carries_answer(trip, asked.group, id)) {
+      :on_the_way
+    } else {
+      :waiting
+    }
+  }
+}
+
+pub fn State.open_trips(self) -> List<Text> { @trips.all_by(it => it.open_for).keys() }
+
+fn State.carries_answer(self, trip: Str, group: Str, request: Str) -> Bool {
+  @visits.read((trip, group), visit => visit.answers.any(answer => {
+    answer.request == request and answer.notes.any(note => @has_audio(note))
+  })) == true
+}
+
+fn State.has_audio(self, note: Str) -> Bool {
+  @notes.read(note, row => row.audio is not none) == true
 }
 
 pub const database = saved_state.Database<State>.new()

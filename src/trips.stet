@@ -126,7 +126,11 @@ data VisitView {
   pending: List<Text> = [],
   delivered: List<Text> = [],
   missed: List<Text> = [],
+  requests: List<AnswerView> = [],
 }
+
+// A request that was waiting when the trip was planned, and the visit's notes on its topic.
+data AnswerView { id: Text, topic: Text, notes: List<Text> }
 
 fn visit_view(state: State, key: (Text, Text), visit: Visit, is_open: Bool) -> VisitView {
   (trip, group) = key
@@ -141,6 +145,12 @@ fn visit_view(state: State, key: (Text, Text), visit: Visit, is_open: Bool) -> V
     } else {
       shown.missed.push(note)
     }
+  }
+
+  for answer in visit.answers {
+    if not answer.was_waiting { continue }
+    topic = state.requests.get(answer.request)?.topic else panic("a request is never removed")
+    shown.requests.push(AnswerView { id: answer.request, topic, notes: answer.notes.keys() })
   }
 
   shown
