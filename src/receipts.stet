@@ -77,6 +77,15 @@ fn record(edit state: State, key: ReceiptKey, due: Date, now: Moment) {
     delivered_on: min(due, calendar.date_at(now)),
     recorded_at: now,
   })
+
+  answer_requests(edit state, key)
+}
+
+fn answer_requests(edit state: State, key: ReceiptKey) {
+  (group, note, trip) = key
+  for id in state.requests_served(trip, group, note) {
+    _ = state.requests.update(id, asked => if asked.outcome is none { asked.outcome = :answered })
+  }
 }
 
 data ReceiptView is Json {

@@ -1,5 +1,5 @@
 import tasks
-import server/scenarios { Reply }
+import server/scenarios { Reply, kill, start }
 import ./scenes {
   District, ListedRequest, add_group, close_trip, created_id, listed_requests, new_officer,
   set_up_district, with_server,
@@ -23,6 +23,10 @@ fn note_on(
 ) -> Text {
   path = scenes.upload_path(language, until, topic)
   created_id(world.okello.call_with_bytes("POST", path, topic.pad_end(bytes)))
+}
+
+fn deliver(world: District, trip: Str, note: Text) {
+  expect scenes.send_receipts(world.grace, trip, world.group, [note]).status() == 204
 }
 
 fn conflict(reply: Reply) -> Text {
@@ -133,5 +137,73 @@ test "asking and cancelling change no existing trip" {
       and status(world, pests) == "cancelled"
     for topic in ["pests", "wax"] { expect status(world, asks(world, topic)) == "waiting" }
     expect okello.get("/trips/{trip}/manifest").body == planned
+  })
+}
+
+test "a receipt answers a request for good, even for a withdrawn note, unless it was cancelled" {
+  with_server(() => {
+    world = set_up_district()
+    okello = world.okello
+    notes = [note_on(world, "pests", 10), note_on(world, "wax", 10)]
+    (pests, wax) = (asks(world, "pests"), asks(world, "wax"))
+    trip = world.plan(okello)
+    expect okello.delete("/requests/{wax}").status() == 204
+    expect okello.delete("/notes/{notes[0]}").status() == 204
+    for note in notes { deliver(world, trip, note) }
+    close_trip(okello, trip)
+
+    kill()
+    start([])
+    expect conflict(okello.delete("/requests/{pests}")) == "answered"
+    expect status(world, pests) == "answered" and status(world, wax) == "cancelled"
+  })
+}
+
+test "an earlier trip's receipt answers nothing, though a later trip has the same note" {
+  with_server(() => {
+    world = set_up_district()
+    note = note_on(world, "pests", 10)
+    earlier = world.plan(world.okello)
+    close_trip(world.okello, earlier)
+    pests = asks(world, "pests")
+    later = world.plan(world.okello)
+    deliver(world, earlier, note)
+    expect status(world, pests) == "on_the_way"
+    deliver(world, later, note)
+    expect status(world, pests) == "answered"
+  })
+}
+
+test "a trip that's planned while a request is on the way doesn't list it, but counts toward it" {
+  with_server(() => {
+    world = set_up_district()
+    (_, larger) = (note_on(world, "pests", 10), note_on(world, "pests", 20))
+    pests = asks(world, "pests")
+    (first, second) = (world.plan(world.okello, 10), world.plan(world.grace))
+    expect listed_requests(world.grace, second, world.group).is_empty()
+    close_trip(world.okello, first)
+    expect status(world, pests) == "on_the_way"
+    deliver(world, second, larger)
+    expect status(world, pests) == "answered"
+  })
+}
+
+test "whatever fails as a receipt races a cancellation, the status agrees with what was saved" {
+  with_server(() => {
+    world = set_up_district()
+    (note, pests) = (note_on(world, "pests", 10), asks(world, "pests"))
+    trip = world.plan(world.okello)
+    replies = simulate(() => tasks.map_index(2, i => {
+      if i == 0 { return world.grace.delete("/requests/{pests}") }
+      scenes.send_receipts(world.okello, trip, world.group, [note])
+    }))
+
+    has_receipt = scenes.assigned(world.grace, trip, world.group, "delivered") == [note]
+    if status(world, pests) == "cancelled" {
+      expect replies[0].end is not :status(409)
+    } else {
+      expect replies[0].end is not :status(204)
+      expect status(world, pests) == if has_receipt { "answered" } else { "on_the_way" }
+    }
   })
 }

@@ -159,6 +159,17 @@ pub fn State.due_date(self, trip: Str, group: Str, note: Str) -> Date? {
   if is_assigned { date } else { none }
 }
 
+// The group's requests for which the trip has this note.
+pub fn State.requests_served(self, trip: Str, group: Str, note: Str) -> List<Text> {
+  @visits.read((trip, group), visit => {
+    visit.answers.filter_map(answer => if answer.notes.has(note) {
+      copy answer.request
+    } else {
+      none
+    })
+  }) else []
+}
+
 pub fn State.last_served(self, group: Str) -> Date? {
   claim every day: Int {
     promises.was_served_since(self, group, day)
