@@ -219,12 +219,6 @@ fn open_requests(state: State, group: Str) -> List<OpenRequest> {
   })
 }
 
-fn has_receipt_for(state: State, group: Str, note: Str) -> Bool {
-  claim result == has_received(state, group, note)
-
-  state.receipts.count_under((group, note)) > 0
-}
-
 // The current notes that this group has received, or that an open trip is bringing it. It looks
 // those up, since the group's whole history can be too large for a request to read.
 fn covered_notes(state: State, group: Str, current: Set<Text>) -> Set<Text> {
@@ -234,7 +228,7 @@ fn covered_notes(state: State, group: Str, current: Set<Text>) -> Set<Text> {
 
   var covered = Set<Text>()
   for note in current {
-    if has_receipt_for(state, group, note) { covered.add(note) }
+    if state.has_receipt_for(group, note) { covered.add(note) }
   }
 
   open_trips = state.open_trips()

@@ -1,14 +1,19 @@
 // The routes for groups' requests for advice.
 import error
 import json { Json }
+import time { Date }
+import unicode
 import server/http { Request, Response }
 import server/saved_state { Tx }
 import server/verbs { Verbs }
 import ./access { Officer }
+import ./calendar
+import ./paging { Page, PageSize }
 import ./state { database, max_open_requests, AdviceRequest, Name, State, Status }
 
 pub fn add_routes(edit router: http.Router<Text>) {
   router.write("POST /groups/:id/requests", ask)
+  router.read("GET /requests", list)
   router.read("GET /requests/:id", show)
   router.write("DELETE /requests/:id", cancel)
 }
@@ -20,21 +25,46 @@ data RequestView is Json {
   entered_by: Text,
   entered_at: Moment,
   status: Status,
+  needs_recording: Bool,
 }
 
-fn view(state: State, id: Str, asked: AdviceRequest) -> RequestView {
+fn view(state: State, id: Str, asked: AdviceRequest, now: Moment) -> RequestView {
+  status = state.status_of(id, asked)
   RequestView {
     id,
     group: asked.group,
     topic: asked.topic,
     entered_by: asked.entered_by,
     entered_at: asked.entered_at,
-    status: state.status_of(id, asked),
+    status,
+    needs_recording: status is :waiting and lacks_note(state, asked, calendar.date_at(now)),
   }
 }
 
-fn find_view(state: State, id: Str) -> RequestView {
-  view(state, id, error.found(state.requests.get(id)))
+// Whether the group is active, and yet a visit today could bring it no note on the topic. A list
+// asks this of many requests, so it stops at the first note that would do.
+fn lacks_note(state: State, asked: AdviceRequest, today: Date) -> Bool {
+  (group, topic) = (asked.group, unicode.name_key(asked.topic))
+  profile = state.groups.get(group)?.profile else panic("a group is never removed")
+  if not profile.is_active { return false }
+
+  trips = state.open_trips().filter(trip => state.visits.has((trip, group)))
+  for row in state.notes
+      .all_by(it => it.topic_until)
+      .under(topic)
+      .from((topic, today.day_number())) {
+    note = row.key()
+    if state.has_receipt_for(group, note) { continue }
+    if trips.any(trip => state.due_date(trip, group, note) is not none) { continue }
+    label = row.value().label
+    if profile.languages.has(label.language) and label.recorded_by != group { return false }
+  }
+
+  true
+}
+
+fn find_view(state: State, id: Str, now: Moment) -> RequestView {
+  view(state, id, error.found(state.requests.get(id)), now)
 }
 
 data NewRequest is Json { topic: Name }
@@ -42,7 +72,7 @@ data NewRequest is Json { topic: Name }
 fn ask(caller: Officer, request: Request, id: Str, new: NewRequest) -> Response {
   database.write(request, caller, (state, tx) => {
     entered = enter_request(edit state, edit tx, id, new.topic)
-    http.json_of(201, find_view(state, entered))
+    http.json_of(201, find_view(state, entered, tx.now))
   })
 }
 
@@ -64,7 +94,29 @@ fn enter_request(edit state: State, edit tx: Tx, group: Text, topic: Name) -> Te
 }
 
 fn show(_: Officer, request: Request, id: Str) -> RequestView {
-  database.read(request, state => find_view(state, id))
+  now = Clock.now()
+  database.read(request, state => find_view(state, id, now))
+}
+
+data Search is http.Query {
+  group: Text?,
+  status: Status?,
+  needs_recording: Bool?,
+  from: Text = "",
+  limit: PageSize = paging.default_size,
+}
+
+fn list(_: Officer, request: Request, search: Search) -> Page<RequestView> {
+  now = Clock.now()
+  database.read(request, state => {
+    paging.reply(state.requests.all().page<RequestView>(search.from, search.limit, (id, asked) => {
+      if search.group is some(group) and asked.group != group { return none }
+      if search.status is some(status) and state.status_of(id, asked) != status { return none }
+      shown = view(state, id, asked, now)
+      if search.needs_recording is some(needs) and shown.needs_recording != needs { return none }
+      shown
+    }))
+  })
 }
 
 fn cancel(caller: Officer, request: Request, id: Str) -> Response {

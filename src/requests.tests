@@ -1,5 +1,6 @@
+import json
 import tasks
-import server/scenarios { Reply, kill, start }
+import server/scenarios { Reply, kill, move_clock, start }
 import ./scenes {
   District, ListedRequest, add_group, close_trip, created_id, listed_requests, new_officer,
   set_up_district, with_server,
@@ -13,6 +14,15 @@ fn asks(world: District, topic: Str, group: Str? = none) -> Text {
 }
 
 fn status(world: District, id: Str) -> Text { world.grace.get("/requests/{id}").text_at("status") }
+
+fn needs_recording(world: District, id: Str) -> Bool {
+  json.decode<Bool>(world.grace.get("/requests/{id}").json_at("needs_recording"))
+}
+
+fn found(world: District, query: Str) -> List<Text> {
+  page = json.parse(world.okello.get("/requests?{query}").body)
+  page.at("items").items().map(item => item.at("id").decode<Text>())
+}
 
 fn note_on(
   world: District,
@@ -205,5 +215,71 @@ test "whatever fails as a receipt races a cancellation, the status agrees with w
       expect replies[0].end is not :status(204)
       expect status(world, pests) == if has_receipt { "answered" } else { "on_the_way" }
     }
+  })
+}
+
+test "a note that an earlier trip brought leaves a request in need of a recording" {
+  with_server(() => {
+    world = set_up_district()
+    okello = world.okello
+    heard = note_on(world, "pests", 30)
+    earlier = world.plan(okello)
+    pests = asks(world, "pests")
+    expect status(world, pests) == "waiting" and needs_recording(world, pests)
+    deliver(world, earlier, heard)
+    close_trip(okello, earlier)
+    expect status(world, pests) == "waiting" and needs_recording(world, pests)
+
+    newer = note_on(world, "pests", 35)
+    expect not needs_recording(world, pests)
+    _ = world.plan(okello, 100)
+    expect status(world, pests) == "on_the_way" and not needs_recording(world, pests)
+    expect okello.delete("/notes/{newer}").status() == 204
+    expect status(world, pests) == "waiting" and needs_recording(world, pests)
+  })
+}
+
+test "an active group needs a recording once no note could reach it today in Uganda" {
+  with_server(() => {
+    world = set_up_district()
+    okello = world.okello
+    pests = asks(world, "pests")
+    _ = (note_on(world, "pests", 10, "ach"), note_on(world, "pests", 12, until: "2027-03-01"))
+    own = "{scenes.upload_path(topic: "pests")}&recorded_by={world.group}"
+    _ = created_id(okello.call_with_bytes("POST", own, "z".repeat(11)))
+    expect scenes.loaded(okello, world.plan(okello, 100)).is_empty()
+    expect status(world, pests) == "waiting" and not needs_recording(world, pests)
+
+    _ = note_on(world, "pests and wax", 20)
+    move_clock(12h)  // It's now March 2 in Uganda, but not in UTC.
+    expect needs_recording(world, pests)
+    expect world.grace.patch("/groups/{world.group}", `{"is_active":false}`).status() == 200
+    for id in [pests, asks(world, "queens")] {
+      expect status(world, id) == "waiting" and not needs_recording(world, id)
+    }
+  })
+}
+
+test "requests are listed oldest first, in pages, by filters that combine" {
+  with_server(() => {
+    world = set_up_district()
+    (okello, other) = (world.okello, add_group(world.grace, world.kasana, ["lug"]))
+    (wax, their_wax) = (asks(world, "wax"), asks(world, "wax", other))
+    (pests, their_pests) = (asks(world, "pests"), asks(world, "pests", other))
+    _ = note_on(world, "Pests", 10)
+    expect okello.delete("/requests/{wax}").status() == 204
+
+    expect found(world, "") == [wax, their_wax, pests, their_pests]
+    expect found(world, "group={other}") == [their_wax, their_pests]
+    expect found(world, "status=cancelled") == [wax]
+    expect found(world, "needs_recording=true") == [their_wax]
+    expect found(world, "needs_recording=false") == [wax, pests, their_pests]
+    expect found(world, "group={world.group}&status=waiting&needs_recording=false") == [pests]
+    expect found(world, "group=nobody").is_empty() and found(world, "status=on_the_way").is_empty()
+    expect okello.get("/requests?status=lost").status() == 400
+
+    expect found(world, "status=waiting&limit=2") == [their_wax, pests]
+    next = okello.get("/requests?status=waiting&limit=2").text_at("next")
+    expect found(world, "status=waiting&limit=2&from={next}") == [their_pests]
   })
 }

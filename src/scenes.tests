@@ -49,7 +49,8 @@ pub fn upload_path(
   until: Str = "2027-12-31",
   topic: Str = "harvest",
 ) -> Text {
-  "/notes?language={language}&topic={topic}&useful_from=2027-02-01&useful_until={until}"
+  "/notes?language={language}&topic={topic.percent_encode()}"
+    + "&useful_from=2027-02-01&useful_until={until}"
 }
 
 pub fn add_note(

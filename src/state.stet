@@ -57,14 +57,19 @@ pub data Note {
   audio: attachments.File?,
 }
 
-// `offered_until` has day numbers, since a proof can't tell which rows are in a range of dates.
-pub data NoteIndexes { sha256: store.Index<Text>, offered_until: store.Index<Int> }
+// These have day numbers, since a proof can't tell which rows are in a range of dates.
+pub data NoteIndexes {
+  sha256: store.Index<Text>,
+  offered_until: store.Index<Int>,
+  topic_until: store.Index<(Text, Int)>,
+}
 
 pub NoteIndexes is store.Indexes<Text, Note> {
   fn add_keys(edit self, _id: Text, note: Note) {
     audio = note.audio else return
     @sha256.add_unique(audio.sha256)  // Otherwise a phone could carry one recording twice.
     @offered_until.add(note.label.useful_until.day_number())
+    @topic_until.add((unicode.name_key(note.label.topic), note.label.useful_until.day_number()))
   }
 }
 
@@ -168,6 +173,12 @@ pub fn State.requests_served(self, trip: Str, group: Str, note: Str) -> List<Tex
       none
     })
   }) else []
+}
+
+pub fn State.has_receipt_for(self, group: Str, note: Str) -> Bool {
+  claim result == promises.has_received(self, group, note)
+
+  @receipts.count_under((group, note)) > 0
 }
 
 pub fn State.last_served(self, group: Str) -> Date? {
