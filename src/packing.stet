@@ -206,6 +206,44 @@ fn first_turns(ranked: [Candidate], groups: [Recipient], space: Size, today: Dat
   load
 }
 
+pub fn Recipient.can_use_on(self, topic: Str, note: Candidate) -> Bool {
+  note.topic == topic and @can_use(note)
+}
+
+// `group` is a position among the route's groups.
+data QueuedRequest { round: Size, group: Size, asked: OpenRequest }
+
+// Returns the waiting requests that some note could answer, whatever its size: each group's oldest
+// of those, then each group's second, and so on. One that was entered earlier has a lower id.
+fn queue_of_requests(ranked: [Candidate], groups: [Recipient]) -> List<QueuedRequest> {
+  var queue = List<QueuedRequest>()
+  for at, group in groups {
+    answerable = group.requests.filter(asked => {
+      asked.is_waiting and ranked.any(note => group.can_use_on(asked.topic, note))
+    })
+
+    for round, asked in answerable { queue.push(QueuedRequest { round, group: at, asked }) }
+  }
+
+  queue.sorted_by(queued => (queued.round, queued.asked.id[..]))
+}
+
+// Loads the best note on the topic that the group can use and that fits, unless the load already
+// has one for it.
+fn Load.answer(edit self, group: Recipient, topic: Str, ranked: [Candidate]) {
+  if ranked.any(note => group.can_use_on(topic, note) and @notes.has(note.id)) { return }
+  if ranked.first_where(note => @has_room_for(note) and group.can_use_on(topic, note))
+      is some(best) {
+    @offer(best)
+  }
+}
+
+fn Load.answer_requests(edit self, ranked: [Candidate], groups: [Recipient]) {
+  for queued in queue_of_requests(ranked, groups) {
+    @answer(groups[queued.group], queued.asked.topic, ranked)
+  }
+}
+
 // Adds each note that fits, in order.
 fn Load.fill(edit self, ranked: [Candidate]) {
   claim @space == old @space
@@ -261,6 +299,7 @@ pub fn pack(notes: [Candidate], groups: [Recipient], space: Size, today: Date) -
   ranked = rank(notes, groups)
   var load = first_turns(ranked, groups, space, today)
   spec turns = load
+  load.answer_requests(ranked, groups)
   load.fill(ranked)
   proof first_left_is_best(load, turns.notes.size, ranked, notes, groups)
   prove every group in groups {

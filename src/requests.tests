@@ -2,7 +2,7 @@ import json
 import tasks
 import server/scenarios { Reply, kill, move_clock, start }
 import ./scenes {
-  District, ListedRequest, add_group, close_trip, created_id, listed_requests, new_officer,
+  District, ListedRequest, add_group, close_trip, created_id, listed_requests, loaded, new_officer,
   set_up_district, with_server,
 }
 
@@ -247,7 +247,7 @@ test "an active group needs a recording once no note could reach it today in Uga
     _ = (note_on(world, "pests", 10, "ach"), note_on(world, "pests", 12, until: "2027-03-01"))
     own = "{scenes.upload_path(topic: "pests")}&recorded_by={world.group}"
     _ = created_id(okello.call_with_bytes("POST", own, "z".repeat(11)))
-    expect scenes.loaded(okello, world.plan(okello, 100)).is_empty()
+    expect loaded(okello, world.plan(okello, 100)).is_empty()
     expect status(world, pests) == "waiting" and not needs_recording(world, pests)
 
     _ = note_on(world, "pests and wax", 20)
@@ -281,5 +281,121 @@ test "requests are listed oldest first, in pages, by filters that combine" {
     expect found(world, "status=waiting&limit=2") == [their_wax, pests]
     next = okello.get("/requests?status=waiting&limit=2").text_at("next")
     expect found(world, "status=waiting&limit=2&from={next}") == [their_pests]
+  })
+}
+
+// Two groups that have a receipt today, so neither has a first turn.
+fn served_district() -> (District, Text) {
+  world = set_up_district()
+  other = add_group(world.grace, world.kasana, ["lug"])
+  note = note_on(world, "smoke", 5)
+  trip = world.plan(world.okello)
+  for group in [world.group, other] {
+    expect scenes.send_receipts(world.okello, trip, group, [note]).status() == 204
+  }
+
+  close_trip(world.okello, trip)
+  (world, other)
+}
+
+fn lone_served_group() -> District {
+  (world, other) = served_district()
+  expect world.grace.patch("/groups/{other}", `{"is_active":false}`).status() == 200
+  world
+}
+
+// What a trip with that much space would load. It's closed again with no receipts.
+fn trial_load(world: District, free_bytes: Int) -> List<Text> {
+  trip = world.plan(world.okello, free_bytes)
+  close_trip(world.okello, trip)
+  loaded(world.okello, trip)
+}
+
+test "a request goes before shorter notes, and only a receipt for its note answers it" {
+  with_server(() => {
+    world = lone_served_group()
+    okello = world.okello
+    (harvest_10, harvest_20) = (note_on(world, "harvest", 10), note_on(world, "harvest", 20))
+    (pests_60, _) = (note_on(world, "pests", 60), note_on(world, "pests", 70))
+    expect trial_load(world, 80) == [harvest_10, harvest_20]
+
+    reply = scenes.ask(okello, world.group, "Pests")
+    expect reply.text_at("status") == "waiting" and reply.json_at("needs_recording") == "false"
+    (id, trip) = (created_id(reply), world.plan(okello, 80))
+    expect loaded(okello, trip) == [pests_60, harvest_10] and status(world, id) == "on_the_way"
+    expect listed_requests(okello, trip, world.group)
+      == [ListedRequest { id, topic: "Pests", notes: [pests_60] }]
+
+    deliver(world, trip, harvest_10)
+    close_trip(okello, trip)
+    expect status(world, id) == "waiting"
+    deliver(world, trip, pests_60)
+    kill()
+    start([])
+    expect status(world, id) == "answered"
+      and conflict(okello.delete("/requests/{id}")) == "answered"
+    again = asks(world, "pests")
+    deliver(world, trip, pests_60)
+    expect status(world, again) == "waiting"
+  })
+}
+
+test "a request that's on the way gets no space on another phone" {
+  with_server(() => {
+    world = lone_served_group()
+    harvest = [note_on(world, "harvest", 10), note_on(world, "harvest", 20)]
+    (pests_60, _) = (note_on(world, "pests", 60), note_on(world, "pests", 70))
+    _ = asks(world, "pests")
+    expect loaded(world.okello, world.plan(world.okello, 60)) == [pests_60]
+    second = world.plan(world.grace, 70)
+    expect loaded(world.grace, second) == harvest
+    expect listed_requests(world.grace, second, world.group).is_empty()
+  })
+}
+
+test "a request doesn't cost a neglected group its first turn" {
+  with_server(() => {
+    world = lone_served_group()
+    (okello, id) = (world.okello, asks(world, "pests"))
+    _ = add_group(world.grace, world.kasana, ["ach"])
+    (pests, harvest) = (note_on(world, "pests", 60), note_on(world, "harvest", 10))
+    acholi = note_on(world, "harvest", 30, "ach")
+
+    trip = world.plan(okello, 80)
+    expect loaded(okello, trip) == [acholi, harvest] and status(world, id) == "waiting"
+    expect listed_requests(okello, trip, world.group)
+      == [ListedRequest { id, topic: "pests", notes: [] }]
+    close_trip(okello, trip)
+    expect trial_load(world, 90) == [acholi, pests]
+  })
+}
+
+test "groups take turns with their requests, leaving out those that no note could answer" {
+  with_server(() => {
+    (world, other) = served_district()
+    (queens, _, _) = (asks(world, "queens"), asks(world, "pests"), asks(world, "wax"))
+    _ = asks(world, "hives", other)
+    (pests, wax) = (note_on(world, "pests", 30), note_on(world, "wax", 10))
+    hives = note_on(world, "hives", 40)
+
+    expect trial_load(world, 80) == [pests, hives, wax]
+    expect trial_load(world, 70) == [pests, hives]
+    expect trial_load(world, 69) == [pests, wax]
+    expect found(world, "needs_recording=true") == [queens]
+  })
+}
+
+test "groups that ask the same share a note, but each needs its own receipt" {
+  with_server(() => {
+    (world, other) = served_district()
+    (ours, theirs) = (asks(world, "pests"), asks(world, "pests", other))
+    (pests_30, _) = (note_on(world, "pests", 30), note_on(world, "pests", 35))
+    harvest = note_on(world, "harvest", 10)
+
+    trip = world.plan(world.okello, 65)
+    expect loaded(world.okello, trip) == [pests_30, harvest]
+    deliver(world, trip, pests_30)
+    close_trip(world.okello, trip)
+    expect status(world, ours) == "answered" and status(world, theirs) == "waiting"
   })
 }
