@@ -102,13 +102,36 @@ test "a turn is one note, and groups that can share one do" {
   expect packed(notes, groups, 6) == ["a", "c"]
 }
 
+fn Candidate.about(self, topic: Str) -> Candidate { Candidate { ..self, topic } }
+
+fn Recipient.asking(self, id: Str, topic: Str) -> Recipient {
+  Recipient { ..self, requests: @requests + [OpenRequest { id, topic, is_waiting: true }] }
+}
+
+test "a request keeps its round if its note is too large, or went as a first turn" {
+  (wax, hives) = (new_note("w", 1).about("wax"), new_note("h", 2).about("hives"))
+  first = new_group("g").asking("1", "pests").asking("2", "wax")
+  second = new_group("h").asking("3", "hives")
+  expect packed([new_note("p", 99).about("pests"), wax, hives], [first, second], 9) == ["h", "w"]
+  expect packed([new_note("p", 1).about("pests"), wax, hives], [first.served(none), second], 9)
+    == ["p", "h", "w"]
+}
+
+test "a note on the topic that the group can't use doesn't pass its request over" {
+  notes = [new_note("a", 1), new_note("b", 2, "ach").about("wax"), new_note("c", 3).about("wax")]
+  groups = [new_group("g").asking("2", "wax"), new_group("h", "ach").asking("1", "wax")]
+  expect packed(notes, groups, 6) == ["b", "c", "a"]
+}
+
 // The generated values are few and small, so that languages, dates and scores often coincide.
 type Speech = lug | ach | teo
 type Day = Int where 0 <= it <= 3
 type Wait = Int where 28 <= it <= 32
 type SmallSize = Int where 1 <= it <= 6
 type SmallSpace = Int where 0 <= it <= 20
-data SampleNote { bytes: SmallSize, speech: Speech, until: Day }
+type Topic = pests | wax | hives
+data SampleNote { bytes: SmallSize, speech: Speech, until: Day, topic: Topic }
+data SampleRequest { group: Day, topic: Topic, is_waiting: Bool }
 data SampleGroup { speaks: List<Speech>, arrival: Day, waited: Wait?, has: List<Day> }
 
 fn SampleGroup.wants(self, notes: [SampleNote], at: Int) -> Bool {
@@ -122,11 +145,13 @@ fn model_best(
   space: Int,
   chosen: [Int],
   among: [SampleGroup],
+  topic: Topic? = none,
 ) -> Int? {
   room = space - chosen.sum(at => Int(notes[at].bytes))
   List
     .filled_by(notes.size, at => Int(at))
     .filter(at => not chosen.has(at) and notes[at].bytes <= room)
+    .filter(at => topic is none or notes[at].topic == topic)
     .filter(at => among.any(group => group.wants(notes, at)))
     .min_by(
       at => (
@@ -138,13 +163,35 @@ fn model_best(
 }
 
 // A slow packer, written from the rules' words. It returns positions in `notes`.
-fn model(notes: [SampleNote], groups: [SampleGroup], space: Int) -> List<Int> {
+fn model(
+  notes: [SampleNote],
+  groups: [SampleGroup],
+  requests: [SampleRequest],
+  space: Int,
+) -> List<Int> {
   var chosen = List<Int>()
   waits: List<Wait?> = [none, 32, 31, 30]
   for waited in waits {
     for group in groups {
       if group.waited != waited or chosen.any(at => group.wants(notes, at)) { continue }
       if model_best(notes, groups, space, chosen, [group]) is some(at) { chosen.push(at) }
+    }
+  }
+
+  answerable = requests.filter(asked => {
+    asked.is_waiting
+      and groups.get(asked.group) is some(group)
+      and model_best(notes, groups, 1000, [], [group], asked.topic) is not none
+  })
+
+  for round in 0..answerable.size {
+    for i, asked in answerable {
+      if answerable[..i].count(older => older.group == asked.group) != round { continue }
+      group = groups[asked.group]
+      if chosen.any(at => group.wants(notes, at) and notes[at].topic == asked.topic) { continue }
+      if model_best(notes, groups, space, chosen, [group], asked.topic) is some(at) {
+        chosen.push(at)
+      }
     }
   }
 
@@ -155,13 +202,15 @@ fn model(notes: [SampleNote], groups: [SampleGroup], space: Int) -> List<Int> {
 test "packing matches a slow model" (
   notes: List<SampleNote>,
   groups: List<SampleGroup>,
+  requests: List<SampleRequest>,
   space: SmallSpace,
 ) {
   candidates = List.filled_by(notes.size, at => {
     new_note("{at}", notes[at].bytes, notes[at].speech.name, notes[at].until)
+      .about(notes[at].topic.name)
   })
 
-  recipients = groups.map(group => Recipient {
+  var recipients = groups.map(group => Recipient {
     id: "g",
     village: "v",
     languages: group.speaks.map(speech => "{speech.name}"),
@@ -170,5 +219,15 @@ test "packing matches a slow model" (
     last_served: group.waited.map(days => in_days(-days)),
   })
 
-  expect packed(candidates, recipients, space) == model(notes, groups, space).map(at => "{at}")
+  for at, SampleRequest { group, topic, is_waiting } in requests {
+    if group >= groups.size { continue }  // It isn't on the route.
+    recipients[group].requests.push(OpenRequest {
+      id: at.zero_pad(9),
+      topic: topic.name,
+      is_waiting,
+    })
+  }
+
+  expect packed(candidates, recipients, space)
+    == model(notes, groups, requests, space).map(at => "{at}")
 }

@@ -6,7 +6,7 @@ import ./scenes {
   add_group, add_note, add_village, assigned, close_trip, created_id, loaded, send_receipts,
   set_up_district, with_server,
 }
-import ./state { Group, Label, Note, Profile, Receipt, Village }
+import ./state { AdviceRequest, Group, Label, Note, Outcome, Profile, Receipt, Village }
 
 test "a group that was served gets a first turn again when its thirtieth day begins in Uganda"
     with scenarios {
@@ -136,9 +136,10 @@ test "after any trips, receipts and closings, just the eligible notes go out" (s
 }
 
 // The test above has room for every note, and no time passes. In this one, notes compete for space
-// and expire, and groups wait, move and change their languages. The values are few, so that sizes,
-// dates and waits often tie. Days are counted from the scene's first.
+// and expire, and groups wait, ask, move and change their languages. The values are few, so that
+// sizes, dates and waits often tie. Days are counted from the scene's first.
 type Speech = lug | ach | teo
+type Topic = pests | wax | hives
 type Bytes = Int where 1 <= it <= 4
 type Room = Int where 0 <= it <= 9
 type Pick = Int where 0 <= it <= 11
@@ -152,15 +153,25 @@ table Span  | days: Int {
 }
 
 type Event =
-  | upload(Speech, Bytes, lasts: Span, by: Pick?)
+  | upload(Speech, Bytes, lasts: Span, by: Pick?, Topic)
+  | ask(Pick, Topic)
   | withdraw(Pick)
   | correct(Pick, village: Which, speaks: (Speech, Speech), is_active: Bool)
   | wait(Span)
   | travel(first: (Which, Span), second: (Which, Span), Room, receipts: [Pick; 2])
 
 type Events = List<Event> where it.size <= 16
+type FirstRequests = List<(Pick, Topic)> where it.size <= 8
 
-data KnownNote { id: Text, speech: Speech, bytes: Int, until: Int, by: Text?, is_withdrawn: Bool }
+data KnownNote {
+  id: Text,
+  speech: Speech,
+  bytes: Int,
+  until: Int,
+  by: Text?,
+  topic: Topic,
+  is_withdrawn: Bool,
+}
 
 data KnownGroup {
   id: Text,
@@ -172,11 +183,13 @@ data KnownGroup {
 }
 
 // The model, written from NOTES.md. Its groups are in the order that they were listed, and its
-// notes in the order that they were uploaded. A stop is a village's position and a day.
+// notes in the order that they were uploaded. A stop is a village's position and a day, and a
+// waiting request is a group's position and a topic.
 data Region {
   villages: List<Text>,
   groups: List<KnownGroup> = [],
   notes: List<KnownNote> = [],
+  waiting: List<(Int, Topic)> = [],
   today: Int = 0,
 }
 
@@ -196,10 +209,12 @@ fn Region.best(
   room: Int,
   chosen: [KnownNote],
   among: [KnownGroup],
+  topic: Topic? = none,
 ) -> KnownNote? {
   left = room - chosen.sum(note => note.bytes)
   @notes
     .filter(note => not chosen.has(note) and note.bytes <= left)
+    .filter(note => topic is none or note.topic == topic)
     .filter(note => among.any(group => group.wants(note, stops)))
     .min_by(
       note => (-@groups.count(group => group.wants(note, stops)) * 12 / note.bytes, note.until)
@@ -212,6 +227,16 @@ fn Region.expected_load(self, stops: [(Int, Int)], room: Int) -> List<KnownNote>
     if group.last_served is some(served) and @today - served < 30 { continue }
     if chosen.any(note => group.wants(note, stops)) { continue }
     if @best(stops, room, chosen, [group]) is some(note) { chosen.push(note) }
+  }
+
+  answerable =
+    @waiting.filter(((at, topic)) => @best(stops, 1000, [], [@groups[at]], topic) is not none)
+  for round in 0..3 {
+    for i, (at, topic) in answerable {
+      if answerable[..i].count(older => older.0 == at) != round { continue }
+      if chosen.any(note => note.topic == topic and @groups[at].wants(note, stops)) { continue }
+      if @best(stops, room, chosen, [@groups[at]], topic) is some(note) { chosen.push(note) }
+    }
   }
 
   while @best(stops, room, chosen, @groups) is some(note) { chosen.push(note) }
@@ -243,6 +268,7 @@ fn Region.travel(edit self, grace: TestClient, stops: [(Int, Int)], room: Int, r
     expect send_receipts(grace, trip, @groups[at].id, [note]).status() == 204
     @groups[at].received.push(note)
     @groups[at].last_served = @today  // No stop is before today, so the receipt dates it.
+    @waiting.retain(asked => not load.any(sent => sent.id == note and asked == (at, sent.topic)))
   }
 
   close_trip(grace, trip)
@@ -250,12 +276,19 @@ fn Region.travel(edit self, grace: TestClient, stops: [(Int, Int)], room: Int, r
 
 fn Region.apply(edit self, edit grace: TestClient, event: Event) {
   match event {
-    :upload(speech, bytes, lasts, maker) => {
+    :upload(speech, bytes, lasts, maker, topic) => {
       (until, by) = (@today + lasts.days, maker.map(pick => @groups[pick % @groups.size].id))
-      path = "{scenes.upload_path(speech.name, date_of(until))}&recorded_by={by else ""}"
+      path =
+        "{scenes.upload_path(speech.name, date_of(until), topic.name)}&recorded_by={by else ""}"
       audio = List.filled(bytes, u8(@notes.size))
       id = created_id(grace.call_with_bytes("POST", path, audio))
-      @notes.push(KnownNote { id, speech, bytes, until, by, is_withdrawn: false })
+      @notes.push(KnownNote { id, speech, bytes, until, by, topic, is_withdrawn: false })
+    }
+    :ask(pick, topic) => {
+      at = pick % @groups.size
+      status = scenes.ask(grace, @groups[at].id, topic.name).status()
+      expect status == if @waiting.has((at, topic)) { 409 } else { 201 }
+      if status == 201 { @waiting.push((at, topic)) }
     }
     :withdraw(pick) => {
       edit note = @notes[pick % @notes.size]
@@ -284,6 +317,7 @@ fn Region.apply(edit self, edit grace: TestClient, event: Event) {
 }
 
 test "whatever happens over the months, each load is the one that a slow model packs" (
+  first_requests: FirstRequests,
   events: Events,
 ) with scenarios {
   set_time_limit(5m)
@@ -297,9 +331,11 @@ test "whatever happens over the months, each load is the one that a slow model p
 
     for speech in Speech.all {
       for bytes in 2..=4 {
-        region.apply(edit grace, :upload(speech, bytes, :a_year, none))
+        region.apply(edit grace, :upload(speech, bytes, :a_year, none, Topic.all[bytes - 2]))
       }
     }
+
+    for (pick, topic) in first_requests { region.apply(edit grace, :ask(pick, topic)) }
 
     for event in events {
       region.apply(edit grace, event)
@@ -392,4 +428,30 @@ test "notes that can no longer go out add no work to a plan, however they travel
   (ending, carrier, has_receipts) = (each(Ending.all), each(Carrier.all), each(false, true))
   expect steps_to_plan(after_history(5000, ending, carrier, has_receipts))
     < 2 * steps_to_plan(after_history(50, ending, carrier, has_receipts))
+}
+
+// Each past request had a trip of its own, and the group has one more that's waiting.
+fn after_requests(count: Int, outcome: Outcome) -> State {
+  var state = after_history(count, :expired, :closed_trips, has_receipts: outcome is :answered)
+  asked = AdviceRequest {
+    group: "g",
+    topic: "wax",
+    entered_by: "amina",
+    entered_at: Moment.epoch(),
+  }
+
+  state.requests.insert("waiting", asked)
+  for i in 0..count {
+    state.requests.insert("r{i}", AdviceRequest { ..asked, outcome })
+    answer = Answer { request: "r{i}", was_waiting: true, notes: Set.of(["{i}"]) }
+    expect state.visits.update(("t{i}", "g"), visit => visit.answers.push(answer))
+  }
+
+  state
+}
+
+test "answered and cancelled requests add no work to a plan" {
+  outcome = each(Outcome.all)
+  expect steps_to_plan(after_requests(5000, outcome))
+    < 2 * steps_to_plan(after_requests(50, outcome))
 }

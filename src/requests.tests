@@ -399,3 +399,137 @@ test "groups that ask the same share a note, but each needs its own receipt" {
     expect status(world, ours) == "answered" and status(world, theirs) == "waiting"
   })
 }
+
+// A slow model of one group's requests, which works out each status from the whole history. A step
+// names a trip or a request by how many came after it.
+type Topic = pests | wax | hives | queens
+type Pick = Int where 0 <= it <= 3
+
+type Step =
+  | ask(Topic)
+  | cancel(Pick)
+  | plan(officer: Pick, room: Pick)
+  | receipt(trip: Pick, note: Pick)
+  | close(Pick)
+  | withdraw(Pick)
+
+type Steps = List<Step> where it.size <= 20
+
+data KnownNote { id: Text, topic: Topic }
+
+data KnownTrip {
+  id: Text,
+  notes: List<KnownNote>,
+  received: List<KnownNote> = [],
+  is_open: Bool = true,
+}
+
+data KnownRequest { id: Text, topic: Topic, earlier_trips: Size, is_cancelled: Bool = false }
+
+data History {
+  notes: List<KnownNote>,
+  withdrawn: List<KnownNote> = [],
+  trips: List<KnownTrip> = [],
+  requests: List<KnownRequest> = [],
+}
+
+fn History.status(self, asked: KnownRequest) -> Status {
+  if asked.is_cancelled { return :cancelled }
+  later = @trips[asked.earlier_trips..]
+  if later.any(trip => trip.received.any(note => note.topic == asked.topic)) { return :answered }
+  coming = later.filter(trip => trip.is_open).flat_map(trip => trip.notes)
+  if coming.any(note => note.topic == asked.topic and not @withdrawn.has(note)) {
+    return :on_the_way
+  }
+
+  :waiting
+}
+
+fn History.needs_recording(self, asked: KnownRequest) -> Bool {
+  covered = @trips.flat_map(trip => if trip.is_open { trip.notes } else { trip.received })
+  @status(asked) is :waiting
+    and @notes.all(note => note.topic != asked.topic or @withdrawn.has(note) or covered.has(note))
+}
+
+fn position(pick: Pick, count: Size) -> Int { count - 1 - pick % count }
+
+fn History.apply(edit self, world: District, step: Step) {
+  grace = world.grace
+  match step {
+    :ask(topic) => {
+      reply = scenes.ask(grace, world.group, topic.name)
+      open = @requests.filter(asked => @status(asked) is :waiting | :on_the_way)
+      if open.any(asked => asked.topic == topic) {
+        expect conflict(reply) == "duplicate"
+      } else if open.size == 3 {
+        expect conflict(reply) == "too_many_requests"
+      } else {
+        @requests.push(KnownRequest { id: created_id(reply), topic, earlier_trips: @trips.size })
+      }
+    }
+    :cancel(pick) => {
+      at = position(pick, @requests.size)
+      is_answered = @status(@requests[at]) is :answered
+      expect grace.delete("/requests/{@requests[at].id}").status()
+        == if is_answered { 409 } else { 204 }
+      @requests[at].is_cancelled = not is_answered
+    }
+    :plan(officer, room) => {
+      reply = scenes.plan_trip(
+        [grace, world.okello][officer % 2],
+        [(world.kasana, "2027-03-02")],
+        room * 15,
+      )
+      if reply.status() == 409 { return }  // The officer has an open trip.
+      id = created_id(reply)
+      pending = scenes.assigned(grace, id, world.group)
+      notes = @notes.filter(note => pending.has(note.id))
+      expected = @requests.filter(asked => @status(asked) is :waiting).map(asked => ListedRequest {
+        id: asked.id,
+        topic: asked.topic.name,
+        notes: notes.filter(note => note.topic == asked.topic).map(note => note.id),
+      })
+
+      expect listed_requests(grace, id, world.group) == expected
+      @trips.push(KnownTrip { id, notes })
+    }
+    :receipt(pick, which) => {
+      edit trip = @trips[position(pick, @trips.size)]
+      if trip.notes.is_empty() { return }
+      note = trip.notes[which % trip.notes.size]
+      deliver(world, trip.id, note.id)
+      trip.received.push(note)
+    }
+    :close(pick) => {
+      edit trip = @trips[position(pick, @trips.size)]
+      close_trip(grace, trip.id)
+      trip.is_open = false
+    }
+    :withdraw(pick) => {
+      expect grace.delete("/notes/{@notes[pick].id}").status() == 204
+      @withdrawn.push(@notes[pick])
+    }
+  }
+}
+
+test "after any steps, each request is as a slow model says" (steps: Steps) {
+  set_time_limit(5m)
+  with_server(() => {
+    world = set_up_district()
+    topics = [Topic.pests, :pests, :wax, :hives]
+    var history = History {
+      notes: List.filled_by(4, i => KnownNote {
+        id: note_on(world, topics[i].name, 10 + i),
+        topic: topics[i],
+      }),
+    }
+
+    opening: List<Step> = [:ask(:pests), :plan(0, 1)]
+    for step in opening + steps {
+      history.apply(world, step)
+      shown = json.decode<Page<RequestView>>(world.grace.get("/requests").body).items
+      expect shown.map(item => (item.status, item.needs_recording))
+        == history.requests.map(asked => (history.status(asked), history.needs_recording(asked)))
+    }
+  })
+}
