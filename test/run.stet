@@ -1,5 +1,5 @@
 // Runs the built server at every limit at once: the largest recording, the most notes, the longest
-// route, the most groups on it and the largest batches of receipts.
+// route, the most groups on it, the most requests and the largest batches of receipts.
 import exec
 import json { Json }
 import settings
@@ -19,10 +19,12 @@ data NewGroup is Json { name: Text = "Beekeepers", village: Text, languages: Lis
 data Stop { village: Text, date: Text = "2999-01-01" }
 data NewTrip is Json { route: List<Stop>, free_bytes: Int = 1 << 56 }
 data Trip is Json { id: Text, note_count: Int }
-data Visit { group: Text, pending: List<Text>, delivered: List<Text> }
+data Visit { group: Text, pending: List<Text>, delivered: List<Text>, requests: List<Answer> }
+data Answer { notes: List<Text> }
 data Manifest is Json { visits: List<Visit> }
 data Receipt { group: Text, note: Text }
 data Batch is Json { receipts: List<Receipt> }
+data Page is Json { items: List<Created> }
 
 // Starts the server, and waits until it says that it's ready.
 fn start() -> exec.Child {
@@ -78,6 +80,12 @@ fn check_too_many_groups(api: Client, wanted: NewTrip) {
   })
 }
 
+fn ask(api: Client, groups: [Text], topic: Str) {
+  for group in groups {
+    _ = api.post("/groups/{group}/requests", :json(json.object().put("topic", topic).finish()))
+  }
+}
+
 fn plan(api: Client, wanted: NewTrip) -> Trip {
   began = Clock.monotonic()
   trip = api.post_json<Trip>("/trips", json.encode(wanted))
@@ -107,13 +115,15 @@ fn main() {
     }
   })
 
-  for stop in route[..most_groups] { _ = add_group(api, stop.village) }
+  groups = route[..most_groups].map(stop => add_group(api, stop.village))
   wanted = NewTrip { route }
   check_too_many_groups(api, wanted)
   fill_library(api)
+  for topic in ["harvest", "pests", "wax"] { ask(api, groups, topic) }
 
   trip = plan(api, wanted)
   for visit in visits_of(api, trip) {
+    if visit.requests[0].notes != visit.pending { panic("a request lacks a note on its topic") }
     receipts = visit.pending.map(note => Receipt { group: visit.group, note })
     _ = api.post("/trips/{trip.id}/receipts", :json(json.encode(Batch { receipts })))
   }
@@ -122,6 +132,12 @@ fn main() {
   server = start()
   if visits_of(api, trip).any(visit => visit.delivered.size != most_notes) {
     panic("a receipt is lost")
+  }
+
+  // The first requests were answered, and each new one has to look at every note.
+  ask(api, groups, "harvest")
+  if not api.get_json<Page>("/requests?status=waiting&needs_recording=false").items.is_empty() {
+    panic("a group that has every note doesn't need a recording")
   }
 
   _ = api.post("/trips/{trip.id}/close", :empty)
