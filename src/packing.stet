@@ -133,7 +133,10 @@ fn rank(notes: [Candidate], groups: [Recipient]) -> List<Candidate> {
 // Returns the neglected groups: those never served, and then the longest wait first. Those that tie
 // keep their order.
 fn queue_of_neglected(groups: [Recipient], today: Date) -> List<Recipient> {
-  claim every group in result { groups.has(group) and is_neglected(group.last_served, today) }
+  claim every group in result {
+    is_neglected(group.last_served, today) and any other in groups { identical(other, group) }
+  }
+
   claim if are_in_order(groups) {
     every later in 0..result.size {
       every at in 0..later { result[at].is_not_behind(result[later]) }
@@ -151,6 +154,8 @@ fn Load.give_turn(edit self, group: Recipient, ranked: [Candidate]) {
   claim every id in @notes.keys()[old @notes.size..] {
     any note in ranked { note.id == id and group.can_use(note) }
   }
+
+  claim every at in old @notes.size..@notes.size { not @had_turn_within(at, group, ranked) }
 
   if ranked.any(note => @serves(group, note)) { return }
   if ranked.first_where(note => @has_room_for(note) and group.can_use(note)) is some(best) {
@@ -175,6 +180,7 @@ fn first_turns(ranked: [Candidate], groups: [Recipient], space: Size, today: Dat
   }
 
   claim if are_in_order(groups) { result.respects_turns(ranked, groups, today) }
+  claim every at in 0..result.notes.size { result.owes_turn(at, ranked, groups, today) }
 
   var load = Load(space)
   queue = queue_of_neglected(groups, today)
@@ -185,8 +191,11 @@ fn first_turns(ranked: [Candidate], groups: [Recipient], space: Size, today: Dat
       every other in queue { load.respects_turn(other, ranked, groups) }
     }
 
+    invariant every count in 0..load.notes.size { load.owes_turn(count, ranked, groups, today) }
+
     spec earlier = load
     load.give_turn(group, ranked)
+    proof still_owed_turn(earlier, load, ranked, groups, today)
     prove every i in 0..queue.size {
       if are_in_order(groups) { load.respects_turn(queue[i], ranked, groups) }
     } by {
@@ -216,13 +225,23 @@ data QueuedRequest { round: Size, group: Size, asked: OpenRequest }
 // Returns the waiting requests that some note could answer, whatever its size: each group's oldest
 // of those, then each group's second, and so on. One that was entered earlier has a lower id.
 fn queue_of_requests(ranked: [Candidate], groups: [Recipient]) -> List<QueuedRequest> {
+  claim every queued in result { is_waiting_in(queued, groups) }
+  claim every at in 0..groups.size { has_requests_of(result, at, groups[at], ranked) }
+
   var queue = List<QueuedRequest>()
   for at, group in groups {
+    invariant every queued in queue { is_waiting_in(queued, groups) }
+    invariant every earlier in 0..at { has_requests_of(queue, earlier, groups[earlier], ranked) }
+
     answerable = group.requests.filter(asked => {
       asked.is_waiting and ranked.any(note => group.can_use_on(asked.topic, note))
     })
 
-    for round, asked in answerable { queue.push(QueuedRequest { round, group: at, asked }) }
+    queue += List.filled_by(answerable.size, round => QueuedRequest {
+      round,
+      group: at,
+      asked: answerable[round],
+    })
   }
 
   queue.sorted_by(queued => (queued.round, queued.asked.id[..]))
@@ -231,6 +250,11 @@ fn queue_of_requests(ranked: [Candidate], groups: [Recipient]) -> List<QueuedReq
 // Loads the best note on the topic that the group can use and that fits, unless the load already
 // has one for it.
 fn Load.answer(edit self, group: Recipient, topic: Str, ranked: [Candidate]) {
+  claim @extends(old self) and @notes.size <= old @notes.size + 1
+  claim if (old self).is_drawn_from(ranked) { @is_drawn_from(ranked) }
+  claim not @owes_answer(@notes.size, group, topic, ranked)
+  claim if @notes.size > old @notes.size { @answers_at(old @notes.size, group, topic, ranked) }
+
   if ranked.any(note => group.can_use_on(topic, note) and @notes.has(note.id)) { return }
   if ranked.first_where(note => @has_room_for(note) and group.can_use_on(topic, note))
       is some(best) {
@@ -238,10 +262,43 @@ fn Load.answer(edit self, group: Recipient, topic: Str, ranked: [Candidate]) {
   }
 }
 
-fn Load.answer_requests(edit self, ranked: [Candidate], groups: [Recipient]) {
-  for queued in queue_of_requests(ranked, groups) {
-    @answer(groups[queued.group], queued.asked.topic, ranked)
+// Returns the load as it is once the requests have followed these first turns.
+fn with_answers(turns: Load, ranked: [Candidate], groups: [Recipient]) -> Load {
+  claim result.extends(turns)
+  claim if turns.is_drawn_from(ranked) { result.is_drawn_from(ranked) }
+
+  // Each note that's added is the first for some request, and none that could have one is left.
+  claim every at in turns.notes.size..result.notes.size { result.is_requested(at, ranked, groups) }
+  claim result.owes_no_answer(result.notes.size, ranked, groups)
+
+  var load = turns
+  queue = queue_of_requests(ranked, groups)
+  for done, queued in queue {
+    invariant load.extends(turns)
+    invariant if turns.is_drawn_from(ranked) { load.is_drawn_from(ranked) }
+    invariant every at in turns.notes.size..load.notes.size {
+      load.is_requested(at, ranked, groups)
+    }
+
+    invariant every i in 0..done {
+      not load.owes_answer(load.notes.size, groups[queue[i].group], queue[i].asked.topic, ranked)
+    }
+
+    spec earlier = load
+    load.answer(groups[queued.group], queued.asked.topic, ranked)
+    proof stays_requested(earlier, load, ranked, groups)
+    prove if load.notes.size > earlier.notes.size {
+      load.is_requested(earlier.notes.size, ranked, groups)
+    }
+
+    prove every i in 0..done {
+      not load.owes_answer(load.notes.size, groups[queue[i].group], queue[i].asked.topic, ranked)
+    } by {
+      stays_answered(earlier, load, groups[queue[i].group], queue[i].asked.topic, ranked)
+    }
   }
+
+  load
 }
 
 // Adds each note that fits, in order.
@@ -289,19 +346,31 @@ pub fn pack(notes: [Candidate], groups: [Recipient], space: Size, today: Date) -
   // Nobody jumps the queue.
   claim if are_in_order(groups) { result.respects_turns(notes, groups, today) }
 
-  // After the first turns, no note is loaded while one with more groups per byte could be.
+  claim result.puts_requests_first(notes, groups, today)
+
+  // After the requests, no note is loaded while one with more groups per byte could be.
   claim result.is_greedy_from(
-    first_turns(rank(notes, groups), groups, space, today).notes.size,
+    with_answers(
+      first_turns(rank(notes, groups), groups, space, today),
+      rank(notes, groups),
+      groups,
+    ).notes.size,
     notes,
     groups,
   )
 
   ranked = rank(notes, groups)
-  var load = first_turns(ranked, groups, space, today)
-  spec turns = load
-  load.answer_requests(ranked, groups)
+  turns = first_turns(ranked, groups, space, today)
+  var load = with_answers(turns, ranked, groups)
+  spec answered = load
   load.fill(ranked)
-  proof first_left_is_best(load, turns.notes.size, ranked, notes, groups)
+  prove load.extends(turns)
+  proof first_left_is_best(load, answered.notes.size, ranked, notes, groups)
+  prove load.puts_requests_first(notes, groups, today) by {
+    requests_come_second(turns, answered, load, ranked, groups, today)
+    unwanted_notes_answer_nothing(load, ranked, notes, groups, today)
+  }
+
   prove every group in groups {
     if are_in_order(groups) and is_neglected(group.last_served, today) {
       load.respects_turn(group, notes, groups)
@@ -423,6 +492,106 @@ pub spec fn Load.respects_turns(
 spec fn is_for_front(id: Text, group: Recipient, notes: [Candidate], groups: [Recipient]) -> Bool {
   any note in notes {
     note.id == id and any other in groups { other.is_not_behind(group) and other.can_use(note) }
+  }
+}
+
+// Whether a neglected group has yet to have its turn, after the load's first `count` notes.
+pub spec fn Load.owes_turn(
+  self,
+  count: Int,
+  notes: [Candidate],
+  groups: [Recipient],
+  today: Date,
+) -> Bool {
+  require 0 <= count <= @notes.size
+
+  any group in groups {
+    is_neglected(group.last_served, today) and not @had_turn_within(count, group, notes)
+  }
+}
+
+// Whether the first `count` notes have none on the topic for this group, and leave room for one.
+pub spec fn Load.owes_answer(
+  self,
+  count: Int,
+  group: Recipient,
+  topic: Text,
+  notes: [Candidate],
+) -> Bool {
+  require 0 <= count <= @notes.size
+
+  (every note in notes {
+    if group.can_use_on(topic, note) { not @notes.keys()[..count].has(note.id) }
+  })
+    and any note in notes {
+      group.can_use_on(topic, note) and @notes.values()[..count].sum() + note.bytes <= @space
+    }
+}
+
+pub spec fn Load.owes_no_answer(self, count: Int, notes: [Candidate], groups: [Recipient]) -> Bool {
+  require 0 <= count <= @notes.size
+
+  every group in groups {
+    every asked in group.requests {
+      if asked.is_waiting { not @owes_answer(count, group, asked.topic, notes) }
+    }
+  }
+}
+
+pub spec fn Load.answers_at(
+  self,
+  at: Int,
+  group: Recipient,
+  topic: Text,
+  notes: [Candidate],
+) -> Bool {
+  require 0 <= at < @notes.size
+
+  @owes_answer(at, group, topic, notes) and any note in notes {
+    note.id == @notes.keys()[at] and group.can_use_on(topic, note)
+  }
+}
+
+pub spec fn Load.is_requested(self, at: Int, notes: [Candidate], groups: [Recipient]) -> Bool {
+  require 0 <= at < @notes.size
+
+  any group in groups {
+    any asked in group.requests {
+      asked.is_waiting and @answers_at(at, group, asked.topic, notes)
+    }
+  }
+}
+
+// After the first turns, each note is for a waiting request, until none could still get one.
+pub spec fn Load.puts_requests_first(
+  self,
+  notes: [Candidate],
+  groups: [Recipient],
+  today: Date,
+) -> Bool {
+  every at in 0..@notes.size {
+    @owes_turn(at, notes, groups, today)
+      or @is_requested(at, notes, groups)
+      or @owes_no_answer(at, notes, groups)
+  }
+}
+
+spec fn is_waiting_in(queued: QueuedRequest, groups: [Recipient]) -> Bool {
+  queued.group < groups.size
+    and groups[queued.group].requests.has(queued.asked)
+    and queued.asked.is_waiting
+}
+
+spec fn has_requests_of(
+  queue: [QueuedRequest],
+  at: Int,
+  group: Recipient,
+  notes: [Candidate],
+) -> Bool {
+  every asked in group.requests {
+    if asked.is_waiting and any note in notes { group.can_use_on(asked.topic, note) } {
+      any queued in queue { queued.group == at and queued.asked == asked }
+    }
   }
 }
 

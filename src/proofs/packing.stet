@@ -75,3 +75,109 @@ proof fn first_left_is_best(
   require every at in start..load.notes.size { load.took_first_left(at, ranked) }
   claim load.is_greedy_from(start, notes, groups)
 }
+
+// What was true of a load's first notes stays true as it grows.
+proof fn keeps_first_notes(earlier: Load, later: Load, count: Int) {
+  require later.extends(earlier), 0 <= count <= earlier.notes.size
+  claim later.notes.keys()[..count] == earlier.notes.keys()[..count]
+  claim later.notes.values()[..count] == earlier.notes.values()[..count]
+}
+
+proof fn still_owed_turn(
+  earlier: Load,
+  later: Load,
+  notes: [Candidate],
+  groups: [Recipient],
+  today: Date,
+) {
+  require later.extends(earlier)
+  claim every at in 0..earlier.notes.size {
+    if earlier.owes_turn(at, notes, groups, today) { later.owes_turn(at, notes, groups, today) }
+  } by {
+    keeps_first_notes(earlier, later, at)
+  }
+}
+
+proof fn stays_requested(earlier: Load, later: Load, notes: [Candidate], groups: [Recipient]) {
+  require later.extends(earlier)
+  claim every at in 0..earlier.notes.size {
+    if earlier.is_requested(at, notes, groups) { later.is_requested(at, notes, groups) }
+  } by {
+    keeps_first_notes(earlier, later, at)
+  }
+}
+
+proof fn stays_answered(
+  earlier: Load,
+  later: Load,
+  group: Recipient,
+  topic: Text,
+  notes: [Candidate],
+) {
+  require later.extends(earlier), not earlier.owes_answer(earlier.notes.size, group, topic, notes)
+  claim every count in earlier.notes.size..=later.notes.size {
+    not later.owes_answer(count, group, topic, notes)
+  } by {
+    prove later.notes.values()[..count].sum() >= earlier.used
+  }
+}
+
+proof fn requests_come_second(
+  turns: Load,
+  answered: Load,
+  load: Load,
+  notes: [Candidate],
+  groups: [Recipient],
+  today: Date,
+) {
+  require answered.extends(turns), load.extends(answered)
+  require every at in 0..turns.notes.size { turns.owes_turn(at, notes, groups, today) }
+  require every at in turns.notes.size..answered.notes.size {
+    answered.is_requested(at, notes, groups)
+  }
+
+  require answered.owes_no_answer(answered.notes.size, notes, groups)
+  claim load.puts_requests_first(notes, groups, today)
+
+  still_owed_turn(turns, load, notes, groups, today)
+  stays_requested(answered, load, notes, groups)
+  prove every group in groups {
+    every asked in group.requests {
+      if asked.is_waiting {
+        every at in answered.notes.size..load.notes.size {
+          not load.owes_answer(at, group, asked.topic, notes)
+        }
+      }
+    }
+  } by {
+    stays_answered(answered, load, group, asked.topic, notes)
+  }
+}
+
+proof fn unwanted_notes_answer_nothing(
+  load: Load,
+  ranked: [Candidate],
+  notes: [Candidate],
+  groups: [Recipient],
+  today: Date,
+) {
+  require load.puts_requests_first(ranked, groups, today)
+  require every note in ranked { notes.has(note) }
+  require every note in notes {
+    if is_wanted(note, groups) { ranked.has(note) }
+  }
+
+  claim load.puts_requests_first(notes, groups, today)
+
+  prove every at in 0..load.notes.size {
+    if load.owes_turn(at, ranked, groups, today) { load.owes_turn(at, notes, groups, today) }
+  }
+
+  prove every at in 0..load.notes.size {
+    if load.is_requested(at, ranked, groups) { load.is_requested(at, notes, groups) }
+  }
+
+  prove every at in 0..load.notes.size {
+    if load.owes_no_answer(at, ranked, groups) { load.owes_no_answer(at, notes, groups) }
+  }
+}
