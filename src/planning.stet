@@ -133,7 +133,7 @@ fn check_route(state: State, route: [Stop], today: Date) {
 }
 
 // The notes that haven't expired or been withdrawn.
-fn candidates(state: State, today: Date) -> List<Candidate> {
+pub fn candidates(state: State, today: Date) -> List<Candidate> {
   claim every found in result { describes_note(state, found) }
   claim has_current_notes(state, today, result)
 
@@ -254,6 +254,7 @@ spec fn describes_note(state: State, found: Candidate) -> Bool {
     and note.audio is not none
     and found.bytes == note.bytes
     and found.language == note.label.language
+    and found.topic == unicode.name_key(note.label.topic)
     and found.useful_until == note.label.useful_until
     and found.recorded_by == note.label.recorded_by
 }
@@ -266,6 +267,10 @@ spec fn has_current_notes(state: State, today: Date, found: [Candidate]) -> Bool
       any candidate in found { candidate.id == id }
     }
   }
+}
+
+pub spec fn are_candidates(state: State, today: Date, notes: [Candidate]) -> Bool {
+  has_current_notes(state, today, notes) and every note in notes { describes_note(state, note) }
 }
 
 spec fn describes_wait(state: State, recipient: Recipient) -> Bool {

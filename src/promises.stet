@@ -1,6 +1,7 @@
 // What the service promises about its plans, in terms of the saved rows. Only proofs use this. It
 // calls none of the planner's code and reads no index, so that a slip there can't also be here.
 import time { Date }
+import unicode
 import ./state { ReceiptKey, State, Stop, Trip }
 
 pub spec fn is_assigned(state: State, trip: Text, group: Text, note: Text) -> Bool {
@@ -167,6 +168,59 @@ pub spec fn closing_frees_notes(before: State, after: State) -> Bool {
     if is_bringing(before, trip, group, note) and not is_open(after, trip) {
       is_covered(after, group, note) == has_received(after, group, note)
     }
+  }
+}
+
+// Whether the trip has this note for the group, as an answer to that request.
+pub spec fn is_answer(state: State, trip: Text, group: Text, note: Text, request: Text) -> Bool {
+  state.visits.row((trip, group)) is some(visit)
+    and any answer in visit.answers { answer.request == request and answer.notes.has(note) }
+}
+
+pub spec fn carries_answer(state: State, trip: Text, group: Text, request: Text) -> Bool {
+  any note: Text {
+    is_answer(state, trip, group, note, request)
+      and state.notes.row(note) is some(row)
+      and row.audio is not none
+  }
+}
+
+pub spec fn is_open_request(state: State, group: Text, request: Text) -> Bool {
+  state.requests.row(request) is some(asked) and asked.group == group and asked.outcome is none
+}
+
+pub spec fn is_waiting(state: State, group: Text, request: Text) -> Bool {
+  is_open_request(state, group, request) and not any trip: Text {
+    is_open(state, trip) and carries_answer(state, trip, group, request)
+  }
+}
+
+// An open request becomes answered just when the change adds a receipt for one of its answers.
+pub spec fn answers_by_receipts(before: State, after: State) -> Bool {
+  every request: Text {
+    if before.requests.row(request) is some(asked) and asked.outcome is none {
+      (after.requests.row(request)?.outcome == :answered) == any key: ReceiptKey {
+        before.receipts.row(key) is none
+          and after.receipts.row(key) is not none
+          and is_answer(before, key.2, key.0, key.1, request)
+      }
+    }
+  }
+}
+
+pub spec fn is_about(state: State, note: Text, topic: Text) -> Bool {
+  state.notes.row(note) is some(row)
+    and unicode.name_key(row.label.topic) == unicode.name_key(topic)
+}
+
+pub spec fn is_eligible_on(state: State, date: Date, group: Text, note: Text) -> Bool {
+  state.groups.row(group) is some(row)
+    and is_eligible(state, [Stop { village: row.profile.village, date }], group, note)
+}
+
+pub spec fn lacks_note(state: State, group: Text, topic: Text, today: Date) -> Bool {
+  state.groups.row(group) is some(row) and row.profile.is_active and every note: Text {
+    if is_about(state, note, topic) { not is_eligible_on(state, today, group, note) }
   }
 }
 

@@ -9,7 +9,7 @@ import ./access { Officer }
 import ./calendar
 import ./paging { Page, PageQuery }
 import ./promises
-import ./state { database, Receipt, ReceiptKey, State }
+import ./state { database, AdviceRequest, Receipt, ReceiptKey, State }
 
 pub fn add_routes(edit router: http.Router<Text>) {
   router.with(http.Options { max_body: 1_000_000 }, group => {
@@ -47,12 +47,17 @@ fn settle(edit state: State, tx: Tx, id: Text, deliveries: [Delivery]) {
     }
   }
 
+  claim if succeeds { promises.answers_by_receipts(old state, state) }
+
   access.check_acts_for(tx, error.found(state.officer_of(id)))
   for at, delivery in deliveries {
     invariant every key: ReceiptKey {
       has_receipt(state, key)
         == (has_receipt(old state, key) or is_listed(key, id, deliveries[..at]))
     }
+
+    invariant promises.answers_by_receipts(old state, state)
+    invariant only_answers(old state, state)
 
     due = error.check_field(
       "receipts[{at}]",
@@ -64,6 +69,18 @@ fn settle(edit state: State, tx: Tx, id: Text, deliveries: [Delivery]) {
 }
 
 spec fn has_receipt(state: State, key: ReceiptKey) -> Bool { state.receipts.row(key) is not none }
+
+spec fn only_answers(before: State, after: State) -> Bool {
+  every id: Text {
+    after.requests.row(id) == before.requests.row(id)
+      or after.requests.row(id) == once_answered(before, id)
+  }
+}
+
+spec fn once_answered(state: State, id: Text) -> AdviceRequest? {
+  state.requests.row(id)
+    .map(asked => AdviceRequest { ..asked, outcome: asked.outcome else :answered })
+}
 
 spec fn is_listed(key: ReceiptKey, trip: Text, deliveries: [Delivery]) -> Bool {
   any delivery in deliveries { key == (delivery.group, delivery.note, trip) }
@@ -82,8 +99,27 @@ fn record(edit state: State, key: ReceiptKey, due: Date, now: Moment) {
 }
 
 fn answer_requests(edit state: State, key: ReceiptKey) {
+  claim every id: Text {
+    state.requests.row(id)
+      == if promises.is_answer(old state, key.2, key.0, key.1, id) {
+        once_answered(old state, id)
+      } else {
+        (old state).requests.row(id)
+      }
+  }
+
   (group, note, trip) = key
-  for id in state.requests_served(trip, group, note) {
+  served = state.requests_served(trip, group, note)
+  for done, id in served {
+    invariant every other: Text {
+      state.requests.row(other)
+        == if served[..done].has(other) {
+          once_answered(old state, other)
+        } else {
+          (old state).requests.row(other)
+        }
+    }
+
     _ = state.requests.update(id, asked => if asked.outcome is none { asked.outcome = :answered })
   }
 }

@@ -8,7 +8,10 @@ import server/saved_state { Tx }
 import server/verbs { Verbs }
 import ./access { Officer }
 import ./calendar
+import ./packing { Candidate }
 import ./paging { Page, PageSize }
+import ./planning
+import ./promises
 import ./state { database, max_open_requests, AdviceRequest, Name, State, Status }
 
 pub fn add_routes(edit router: http.Router<Text>) {
@@ -28,7 +31,13 @@ data RequestView is Json {
   needs_recording: Bool,
 }
 
-fn view(state: State, id: Str, asked: AdviceRequest, now: Moment) -> RequestView {
+fn view(
+  state: State,
+  id: Str,
+  asked: AdviceRequest,
+  today: Date,
+  notes: [Candidate],
+) -> RequestView {
   status = state.status_of(id, asked)
   RequestView {
     id,
@@ -37,34 +46,49 @@ fn view(state: State, id: Str, asked: AdviceRequest, now: Moment) -> RequestView
     entered_by: asked.entered_by,
     entered_at: asked.entered_at,
     status,
-    needs_recording: status is :waiting and lacks_note(state, asked, calendar.date_at(now)),
+    needs_recording: status is :waiting and lacks_note(state, asked, today, notes),
   }
 }
 
 // Whether the group is active, and yet a visit today could bring it no note on the topic. A list
 // asks this of many requests, so it stops at the first note that would do.
-fn lacks_note(state: State, asked: AdviceRequest, today: Date) -> Bool {
+fn lacks_note(state: State, asked: AdviceRequest, today: Date, notes: [Candidate]) -> Bool {
+  claim if planning.are_candidates(state, today, notes) {
+    result == promises.lacks_note(state, asked.group, asked.topic, today)
+  }
+
   (group, topic) = (asked.group, unicode.name_key(asked.topic))
   profile = state.groups.get(group)?.profile else panic("a group is never removed")
   if not profile.is_active { return false }
 
   trips = state.open_trips().filter(trip => state.visits.has((trip, group)))
-  for row in state.notes
-      .all_by(it => it.topic_until)
-      .under(topic)
-      .from((topic, today.day_number())) {
-    note = row.key()
-    if state.has_receipt_for(group, note) { continue }
-    if trips.any(trip => state.due_date(trip, group, note) is not none) { continue }
-    label = row.value().label
-    if profile.languages.has(label.language) and label.recorded_by != group { return false }
+  for at, note in notes {
+    invariant if planning.are_candidates(state, today, notes) {
+      every earlier in notes[..at] {
+        earlier.topic != topic or not promises.is_eligible_on(state, today, group, earlier.id)
+      }
+    }
+
+    if note.topic == topic
+        and today <= note.useful_until
+        and profile.languages.has(note.language)
+        and note.recorded_by != group
+        and not state.has_receipt_for(group, note.id)
+        and trips.all(trip => state.due_date(trip, group, note.id) is none) {
+      prove if planning.are_candidates(state, today, notes) {
+        promises.is_eligible_on(state, today, group, note.id)
+      }
+
+      return false
+    }
   }
 
   true
 }
 
 fn find_view(state: State, id: Str, now: Moment) -> RequestView {
-  view(state, id, error.found(state.requests.get(id)), now)
+  today = calendar.date_at(now)
+  view(state, id, error.found(state.requests.get(id)), today, planning.candidates(state, today))
 }
 
 data NewRequest is Json { topic: Name }
@@ -78,6 +102,11 @@ fn ask(caller: Officer, request: Request, id: Str, new: NewRequest) -> Response 
 
 // Returns the new request's id.
 fn enter_request(edit state: State, edit tx: Tx, group: Text, topic: Name) -> Text {
+  claim if succeeds {
+    state.requests.row(result)
+      == AdviceRequest { group, topic, entered_by: tx.user_id, entered_at: tx.now }
+  }
+
   if not state.groups.has(group) { fail error.not_found() }
   id = tx.new_id()
   asked = AdviceRequest { group, topic, entered_by: tx.user_id, entered_at: tx.now }
@@ -107,12 +136,13 @@ data Search is http.Query {
 }
 
 fn list(_: Officer, request: Request, search: Search) -> Page<RequestView> {
-  now = Clock.now()
+  today = calendar.date_at(Clock.now())
   database.read(request, state => {
+    notes = planning.candidates(state, today)
     paging.reply(state.requests.all().page<RequestView>(search.from, search.limit, (id, asked) => {
       if search.group is some(group) and asked.group != group { return none }
       if search.status is some(status) and state.status_of(id, asked) != status { return none }
-      shown = view(state, id, asked, now)
+      shown = view(state, id, asked, today, notes)
       if search.needs_recording is some(needs) and shown.needs_recording != needs { return none }
       shown
     }))
@@ -127,6 +157,12 @@ fn cancel(caller: Officer, request: Request, id: Str) -> Response {
 }
 
 fn cancel_request(edit state: State, tx: Tx, id: Text) {
+  claim succeeds
+    == ((old state).requests.row(id) is some(asked)
+      and access.acts_for(tx, asked.entered_by)
+      and asked.outcome != :answered)
+  claim if succeeds { state.requests.row(id)?.outcome == :cancelled }
+
   asked = error.found(state.requests.get(id))
   access.check_acts_for(tx, asked.entered_by)
   match asked.outcome {

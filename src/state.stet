@@ -57,19 +57,14 @@ pub data Note {
   audio: attachments.File?,
 }
 
-// These have day numbers, since a proof can't tell which rows are in a range of dates.
-pub data NoteIndexes {
-  sha256: store.Index<Text>,
-  offered_until: store.Index<Int>,
-  topic_until: store.Index<(Text, Int)>,
-}
+// `offered_until` has day numbers, since a proof can't tell which rows are in a range of dates.
+pub data NoteIndexes { sha256: store.Index<Text>, offered_until: store.Index<Int> }
 
 pub NoteIndexes is store.Indexes<Text, Note> {
   fn add_keys(edit self, _id: Text, note: Note) {
     audio = note.audio else return
     @sha256.add_unique(audio.sha256)  // Otherwise a phone could carry one recording twice.
     @offered_until.add(note.label.useful_until.day_number())
-    @topic_until.add((unicode.name_key(note.label.topic), note.label.useful_until.day_number()))
   }
 }
 
@@ -166,6 +161,10 @@ pub fn State.due_date(self, trip: Str, group: Str, note: Str) -> Date? {
 
 // The group's requests for which the trip has this note.
 pub fn State.requests_served(self, trip: Str, group: Str, note: Str) -> List<Text> {
+  claim every request: Text {
+    result.has(request) == promises.is_answer(self, trip, group, note, request)
+  }
+
   @visits.read((trip, group), visit => {
     visit.answers.filter_map(answer => if answer.notes.has(note) {
       copy answer.request
@@ -204,6 +203,12 @@ pub fn State.last_served(self, group: Str) -> Date? {
 pub type Status = waiting | on_the_way | answered | cancelled
 
 pub fn State.status_of(self, id: Str, asked: AdviceRequest) -> Status {
+  claim (result is :answered) == (asked.outcome == :answered)
+  claim (result is :cancelled) == (asked.outcome == :cancelled)
+  claim if @requests.row(id) == asked {
+    (result is :waiting) == promises.is_waiting(self, asked.group, id)
+  }
+
   match asked.outcome {
     some(:cancelled) => :cancelled
     some(:answered) => :answered
@@ -218,6 +223,8 @@ pub fn State.status_of(self, id: Str, asked: AdviceRequest) -> Status {
 pub fn State.open_trips(self) -> List<Text> { @trips.all_by(it => it.open_for).keys() }
 
 fn State.carries_answer(self, trip: Str, group: Str, request: Str) -> Bool {
+  claim result == promises.carries_answer(self, trip, group, request)
+
   @visits.read((trip, group), visit => visit.answers.any(answer => {
     answer.request == request and answer.notes.any(note => @has_audio(note))
   })) == true
@@ -373,6 +380,7 @@ pub State is saved_state.Stored {
       proved require promises.assigns_all_that_fit(before, after)
       proved require promises.loads_only_assigned(before, after)
       proved require promises.gives_first_turns(before, after)
+      proved require promises.answers_by_receipts(before, after)
       proved require promises.dates_receipts(before, after, tx.now)
       proved require if promises.is_valid(before) { promises.is_valid(after) }
       proved require if promises.is_valid(before) { promises.closing_frees_notes(before, after) }

@@ -106,6 +106,19 @@ fn close_trip(edit state: State, tx: Tx, id: Text) {
     }
   }
 
+  // A request waits again once no other trip is carrying its answer.
+  claim if succeeds {
+    every group: Text, asked: Text {
+      if promises.is_open_request(old state, group, asked) {
+        promises.is_waiting(state, group, asked) or any other: Text {
+          other != id
+            and promises.is_open(state, other)
+            and promises.carries_answer(state, other, group, asked)
+        }
+      }
+    }
+  }
+
   var trip = error.found(state.trips.get(id))
   access.check_acts_for(tx, trip.officer)
   if trip.closed_at is none {
