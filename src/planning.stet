@@ -37,6 +37,8 @@ pub fn plan_trip(edit state: State, edit tx: Tx, route: Route, free_bytes: Size)
   claim if succeeds { promises.assigns_all_that_fit(old state, state) }
   claim if succeeds { promises.loads_only_assigned(old state, state) }
   claim if succeeds { promises.gives_first_turns(old state, state) }
+  claim if succeeds { promises.serves_requests(old state, state) }
+  claim if succeeds { promises.visits_list_requests(old state, state) }
   claim if succeeds and promises.is_valid(old state) { promises.is_valid(state) } by {
     promises.stays_valid(old state, state)
   }
@@ -59,6 +61,10 @@ pub fn plan_trip(edit state: State, edit tx: Tx, route: Route, free_bytes: Size)
     turn_is_as_promised(state, trip, notes, groups, today, group)
   }
 
+  prove promises.puts_requests_first(state, trip) by {
+    requests_are_as_promised(state, trip, notes, groups, today)
+  }
+
   save_plan(edit state, id, trip, notes, groups)
   id
 }
@@ -73,6 +79,7 @@ fn save_plan(
   proved require every note in notes { describes_note(state, note) }
   proved require every group in groups { describes_group(state, trip.route, notes, group) }
   claim (old state).trips.row(id) is none and identical(state.trips.row(id), some(old trip))
+  claim promises.visits_list_requests(old state, state)
   claim state.trips.differs_only_at(old state.trips, id)
   claim every other: Text, group: Text, note: Text {
     is_assigned(state, other, group, note)
@@ -87,6 +94,8 @@ fn save_plan(
           or (other == id and hands_over(trip.load, notes, groups[..at], group_id, note)))
     }
 
+    invariant promises.visits_list_requests(old state, state)
+
     assigned = trip.load.notes_for(group, notes)
     visit = Visit {
       village: group.village,
@@ -95,6 +104,7 @@ fn save_plan(
       notes: assigned,
     }
 
+    prove promises.lists_requests(old state, group.id, visit)
     add_visit(edit state, (id, group.id), trip.route, visit)
   }
 
@@ -102,6 +112,12 @@ fn save_plan(
 }
 
 fn answer_to(asked: OpenRequest, assigned: Set<Text>, notes: [Candidate]) -> Answer {
+  claim result.request == asked.id and result.was_waiting == asked.is_waiting
+  claim every id: Text {
+    result.notes.has(id)
+      == (assigned.has(id) and any note in notes { note.id == id and note.topic == asked.topic })
+  }
+
   on_topic: List<Text> = notes.filter_map(note => {
     if note.topic == asked.topic and assigned.has(note.id) { note.id } else { none }
   })
@@ -212,6 +228,8 @@ fn recipients(state: State, route: [Stop], notes: [Candidate]) -> List<Recipient
 }
 
 fn open_requests(state: State, group: Str) -> List<OpenRequest> {
+  claim describes_requests(state, group, result)
+
   state.requests.all_with_key(it => it.open_for, group).to_list().map(((id, asked)) => OpenRequest {
     id,
     topic: unicode.name_key(asked.topic),
@@ -254,7 +272,7 @@ spec fn describes_note(state: State, found: Candidate) -> Bool {
     and note.audio is not none
     and found.bytes == note.bytes
     and found.language == note.label.language
-    and found.topic == unicode.name_key(note.label.topic)
+    and promises.has_key(note.label.topic, found.topic)
     and found.useful_until == note.label.useful_until
     and found.recorded_by == note.label.recorded_by
 }
@@ -280,6 +298,23 @@ spec fn describes_wait(state: State, recipient: Recipient) -> Bool {
   }
 }
 
+spec fn describes_request(state: State, group: Text, found: OpenRequest) -> Bool {
+  promises.is_open_request(state, group, found.id)
+    and state.requests.row(found.id) is some(asked)
+    and promises.has_key(asked.topic, found.topic)
+    and found.is_waiting == promises.is_waiting(state, group, found.id)
+}
+
+spec fn describes_requests(state: State, group: Text, found: [OpenRequest]) -> Bool {
+  opaque
+
+  (every asked in found { describes_request(state, group, asked) }) and every id: Text {
+    if promises.is_open_request(state, group, id) {
+      any asked in found { asked.id == id }
+    }
+  }
+}
+
 spec fn describes_group(
   state: State,
   route: [Stop],
@@ -291,6 +326,7 @@ spec fn describes_group(
     and recipient.languages == group.profile.languages
     and recipient.village == group.profile.village
     and describes_wait(state, recipient)
+    and describes_requests(state, recipient.id, recipient.requests)
     and (any stop in route {
       stop.village == recipient.village and stop.date == recipient.arrival
     })

@@ -2,7 +2,7 @@
 // calls none of the planner's code and reads no index, so that a slip there can't also be here.
 import time { Date }
 import unicode
-import ./state { ReceiptKey, State, Stop, Trip }
+import ./state { ReceiptKey, State, Stop, Trip, Visit }
 
 pub spec fn is_assigned(state: State, trip: Text, group: Text, note: Text) -> Bool {
   state.visits.row((trip, group)) is some(visit) and visit.notes.has(note)
@@ -208,9 +208,111 @@ pub spec fn answers_by_receipts(before: State, after: State) -> Bool {
   }
 }
 
+// This says `returns`, since a rule in `State.rules` can't assume that a library's call does.
+pub spec fn has_key(topic: Text, key: Text) -> Bool {
+  unicode.name_key(topic) returns _ and unicode.name_key(topic) == key
+}
+
 pub spec fn is_about(state: State, note: Text, topic: Text) -> Bool {
   state.notes.row(note) is some(row)
-    and unicode.name_key(row.label.topic) == unicode.name_key(topic)
+    and any key: Text { has_key(topic, key) and has_key(row.label.topic, key) }
+}
+
+pub spec fn is_on_topic(state: State, note: Text, request: Text) -> Bool {
+  state.requests.row(request) is some(asked) and is_about(state, note, asked.topic)
+}
+
+// The visit answers just the group's open requests, each with just its notes on that topic.
+pub spec fn lists_requests(state: State, group: Text, visit: Visit) -> Bool {
+  (every request: Text {
+    if is_open_request(state, group, request) {
+      any answer in visit.answers { answer.request == request }
+    }
+  })
+    and every answer in visit.answers {
+      is_open_request(state, group, answer.request)
+        and answer.was_waiting == is_waiting(state, group, answer.request)
+        and every note: Text {
+          answer.notes.has(note)
+            == (visit.notes.has(note) and is_on_topic(state, note, answer.request))
+        }
+    }
+}
+
+// Since a visit never changes, only trips that were planned after a request count toward it.
+pub spec fn visits_list_requests(before: State, after: State) -> Bool {
+  every key: (Text, Text) {
+    if before.visits.row(key) is none and after.visits.row(key) is some(visit) {
+      lists_requests(before, key.1, visit)
+    }
+  }
+}
+
+pub spec fn could_answer(
+  state: State,
+  route: [Stop],
+  group: Text,
+  request: Text,
+  note: Text,
+) -> Bool {
+  is_eligible(state, route, group, note) and is_on_topic(state, note, request)
+}
+
+// Whether the request is waiting, and the trip's first `count` notes have nothing for it, but leave
+// room for a note that could answer it.
+pub spec fn owes_answer(state: State, trip: Trip, group: Text, request: Text, count: Int) -> Bool {
+  require 0 <= count <= trip.load.notes.size
+
+  room = trip.load.space - trip.load.notes.values()[..count].sum()
+  is_waiting(state, group, request)
+    and (every note in trip.load.notes.keys()[..count] {
+      not could_answer(state, trip.route, group, request, note)
+    })
+    and any note: Text {
+      could_answer(state, trip.route, group, request, note)
+        and state.notes.row(note) is some(row)
+        and row.bytes <= room
+    }
+}
+
+pub spec fn are_turns_over(state: State, trip: Trip, count: Int) -> Bool {
+  require 0 <= count <= trip.load.notes.size
+
+  every group: Text {
+    if is_neglected(state, group, trip.planned_at) { has_had_turn(state, trip, group, count) }
+  }
+}
+
+pub spec fn owes_no_answer(state: State, trip: Trip, count: Int) -> Bool {
+  require 0 <= count <= trip.load.notes.size
+
+  every group: Text, request: Text { not owes_answer(state, trip, group, request, count) }
+}
+
+pub spec fn is_requested(state: State, trip: Trip, at: Int) -> Bool {
+  require 0 <= at < trip.load.notes.size
+
+  any group: Text, request: Text {
+    owes_answer(state, trip, group, request, at)
+      and could_answer(state, trip.route, group, request, trip.load.notes.keys()[at])
+  }
+}
+
+// Once the first turns are over, and while any request is owed an answer, each note answers one.
+pub spec fn puts_requests_first(state: State, trip: Trip) -> Bool {
+  opaque
+
+  every at in 0..trip.load.notes.size {
+    if are_turns_over(state, trip, at) {
+      is_requested(state, trip, at) or owes_no_answer(state, trip, at)
+    }
+  }
+}
+
+pub spec fn serves_requests(before: State, after: State) -> Bool {
+  every trip: Text {
+    if added_trip(before, after, trip) is some(row) { puts_requests_first(before, row) }
+  }
 }
 
 pub spec fn is_eligible_on(state: State, date: Date, group: Text, note: Text) -> Bool {

@@ -380,6 +380,7 @@ pub State is saved_state.Stored {
       proved require promises.assigns_all_that_fit(before, after)
       proved require promises.loads_only_assigned(before, after)
       proved require promises.gives_first_turns(before, after)
+      proved require promises.visits_list_requests(before, after)
       proved require promises.answers_by_receipts(before, after)
       proved require promises.dates_receipts(before, after, tx.now)
       proved require if promises.is_valid(before) { promises.is_valid(after) }
