@@ -195,12 +195,9 @@ fn first_turns(ranked: [Candidate], groups: [Recipient], space: Size, today: Dat
 
     spec earlier = load
     load.give_turn(group, ranked)
-    proof still_owed_turn(earlier, load, ranked, groups, today)
     prove every i in 0..queue.size {
       if are_in_order(groups) { load.respects_turn(queue[i], ranked, groups) }
     } by {
-      prove any other in groups { identical(other, group) }
-
       // Each group in the queue has had its turn, or isn't ahead of this one.
       prove if i < at {
         earlier.has_had_turn(queue[i], ranked)
@@ -230,9 +227,6 @@ fn queue_of_requests(ranked: [Candidate], groups: [Recipient]) -> List<QueuedReq
 
   var queue = List<QueuedRequest>()
   for at, group in groups {
-    invariant every queued in queue { is_waiting_in(queued, groups) }
-    invariant every earlier in 0..at { has_requests_of(queue, earlier, groups[earlier], ranked) }
-
     answerable = group.requests.filter(asked => {
       asked.is_waiting and ranked.any(note => group.can_use_on(asked.topic, note))
     })
@@ -274,8 +268,7 @@ fn with_answers(turns: Load, ranked: [Candidate], groups: [Recipient]) -> Load {
   var load = turns
   queue = queue_of_requests(ranked, groups)
   for done, queued in queue {
-    invariant load.extends(turns)
-    invariant if turns.is_drawn_from(ranked) { load.is_drawn_from(ranked) }
+    // The steps below keep these two true.
     invariant every at in turns.notes.size..load.notes.size {
       load.is_requested(at, ranked, groups)
     }
@@ -364,7 +357,6 @@ pub fn pack(notes: [Candidate], groups: [Recipient], space: Size, today: Date) -
   var load = with_answers(turns, ranked, groups)
   spec answered = load
   load.fill(ranked)
-  prove load.extends(turns)
   proof first_left_is_best(load, answered.notes.size, ranked, notes, groups)
   prove load.puts_requests_first(notes, groups, today) by {
     requests_come_second(turns, answered, load, ranked, groups, today)

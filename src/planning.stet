@@ -61,8 +61,8 @@ pub fn plan_trip(edit state: State, edit tx: Tx, route: Route, free_bytes: Size)
     turn_is_as_promised(state, trip, notes, groups, today, group)
   }
 
-  prove promises.puts_requests_first(state, trip) by {
-    requests_are_as_promised(state, trip, notes, groups, today)
+  prove every at in 0..trip.load.notes.size { promises.puts_requests_first(state, trip, at) } by {
+    requests_are_as_promised(state, trip, notes, groups, today, at)
   }
 
   save_plan(edit state, id, trip, notes, groups)

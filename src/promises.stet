@@ -299,19 +299,21 @@ pub spec fn is_requested(state: State, trip: Trip, at: Int) -> Bool {
 }
 
 // Once the first turns are over, and while any request is owed an answer, each note answers one.
-pub spec fn puts_requests_first(state: State, trip: Trip) -> Bool {
+pub spec fn puts_requests_first(state: State, trip: Trip, at: Int) -> Bool {
   opaque
 
-  every at in 0..trip.load.notes.size {
-    if are_turns_over(state, trip, at) {
-      is_requested(state, trip, at) or owes_no_answer(state, trip, at)
-    }
-  }
+  require 0 <= at < trip.load.notes.size
+
+  not are_turns_over(state, trip, at)
+    or is_requested(state, trip, at)
+    or owes_no_answer(state, trip, at)
 }
 
 pub spec fn serves_requests(before: State, after: State) -> Bool {
   every trip: Text {
-    if added_trip(before, after, trip) is some(row) { puts_requests_first(before, row) }
+    if added_trip(before, after, trip) is some(row) {
+      every at in 0..row.load.notes.size { puts_requests_first(before, row, at) }
+    }
   }
 }
 

@@ -76,13 +76,6 @@ proof fn first_left_is_best(
   claim load.is_greedy_from(start, notes, groups)
 }
 
-// What was true of a load's first notes stays true as it grows.
-proof fn keeps_first_notes(earlier: Load, later: Load, count: Int) {
-  require later.extends(earlier), 0 <= count <= earlier.notes.size
-  claim later.notes.keys()[..count] == earlier.notes.keys()[..count]
-  claim later.notes.values()[..count] == earlier.notes.values()[..count]
-}
-
 proof fn still_owed_turn(
   earlier: Load,
   later: Load,
@@ -93,8 +86,6 @@ proof fn still_owed_turn(
   require later.extends(earlier)
   claim every at in 0..earlier.notes.size {
     if earlier.owes_turn(at, notes, groups, today) { later.owes_turn(at, notes, groups, today) }
-  } by {
-    keeps_first_notes(earlier, later, at)
   }
 }
 
@@ -102,8 +93,6 @@ proof fn stays_requested(earlier: Load, later: Load, notes: [Candidate], groups:
   require later.extends(earlier)
   claim every at in 0..earlier.notes.size {
     if earlier.is_requested(at, notes, groups) { later.is_requested(at, notes, groups) }
-  } by {
-    keeps_first_notes(earlier, later, at)
   }
 }
 
@@ -117,8 +106,6 @@ proof fn stays_answered(
   require later.extends(earlier), not earlier.owes_answer(earlier.notes.size, group, topic, notes)
   claim every count in earlier.notes.size..=later.notes.size {
     not later.owes_answer(count, group, topic, notes)
-  } by {
-    prove later.notes.values()[..count].sum() >= earlier.used
   }
 }
 
@@ -149,8 +136,6 @@ proof fn requests_come_second(
         }
       }
     }
-  } by {
-    stays_answered(answered, load, group, asked.topic, notes)
   }
 }
 

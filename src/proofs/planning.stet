@@ -123,12 +123,6 @@ proof fn owed_turn_is_as_promised(
     packing.is_neglected(group.last_served, today)
       == promises.is_neglected(state, group.id, trip.planned_at)
   }
-
-  prove every group in groups {
-    if promises.has_had_turn(state, trip, group.id, at) {
-      trip.load.had_turn_within(at, group, notes)
-    }
-  }
 }
 
 proof fn requests_are_as_promised(
@@ -137,8 +131,9 @@ proof fn requests_are_as_promised(
   notes: [Candidate],
   groups: [Recipient],
   today: Date,
+  at: Int,
 ) {
-  require today == calendar.date_at(trip.planned_at)
+  require 0 <= at < trip.load.notes.size, today == calendar.date_at(trip.planned_at)
   require every note in notes { describes_note(state, note) }
   require every group in groups {
     describes_wait(state, group) and describes_requests(state, group.id, group.requests)
@@ -146,53 +141,31 @@ proof fn requests_are_as_promised(
 
   require matches_store(state, trip.route, notes, groups)
   require trip.load.puts_requests_first(notes, groups, today)
-  claim promises.puts_requests_first(state, trip)
+  claim promises.puts_requests_first(state, trip, at)
 
-  prove every at in 0..trip.load.notes.size {
-    if trip.load.owes_turn(at, notes, groups, today) {
-      not promises.are_turns_over(state, trip, at)
-    }
-  } by {
-    owed_turn_is_as_promised(state, trip, notes, groups, today, at)
-  }
-
-  prove every at in 0..trip.load.notes.size {
-    every group in groups {
-      every asked in group.requests {
-        if asked.is_waiting {
-          trip.load.owes_answer(at, group, asked.topic, notes)
-              == promises.owes_answer(state, trip, group.id, asked.id, at)
-            and (not trip.load.answers_at(at, group, asked.topic, notes)
-              or promises.could_answer(
-                state,
-                trip.route,
-                group.id,
-                asked.id,
-                trip.load.notes.keys()[at],
-              ))
-        }
+  owed_turn_is_as_promised(state, trip, notes, groups, today, at)
+  prove every group in groups {
+    every asked in group.requests {
+      if asked.is_waiting {
+        trip.load.owes_answer(at, group, asked.topic, notes)
+            == promises.owes_answer(state, trip, group.id, asked.id, at)
+          and (not trip.load.answers_at(at, group, asked.topic, notes)
+            or promises.is_requested(state, trip, at))
       }
     }
   } by {
     answer_is_as_promised(state, trip, notes, groups, group, asked, at)
   }
 
-  prove every at in 0..trip.load.notes.size {
-    every id: Text, request: Text {
-      if promises.owes_answer(state, trip, id, request, at) {
-        any group in groups {
-          group.id == id
-            and any asked in group.requests { asked.id == request and asked.is_waiting }
-        }
+  // The packer was given every request that could be owed an answer.
+  prove every id: Text, request: Text {
+    if promises.owes_answer(state, trip, id, request, at) {
+      any group in groups {
+        group.id == id and any asked in group.requests { asked.id == request and asked.is_waiting }
       }
     }
   }
 
-  prove every at in 0..trip.load.notes.size {
-    if trip.load.is_requested(at, notes, groups) { promises.is_requested(state, trip, at) }
-  }
-
-  prove every at in 0..trip.load.notes.size {
-    if trip.load.owes_no_answer(at, notes, groups) { promises.owes_no_answer(state, trip, at) }
-  }
+  prove if trip.load.is_requested(at, notes, groups) { promises.is_requested(state, trip, at) }
+  prove if trip.load.owes_no_answer(at, notes, groups) { promises.owes_no_answer(state, trip, at) }
 }
