@@ -4,9 +4,10 @@ An HTTP service that packs beekeepers' voice notes onto visiting field officers'
 their delivery to villages with no connection.
 
 An officer declares a route and their free space. Each neglected group on the route (one with no
-delivery for 30 days, or none ever) first gets one note, longest wait first. The rest of the space
+delivery for 30 days, or none ever) first gets one note, longest wait first. Next, each waiting
+request for advice gets a note on its topic, with the groups taking turns. The rest of the space
 goes to the notes that the most groups can use per byte. Receipts settle what was delivered, and
-anything without one can go out again once the trip closes. NOTES.md has the open questions.
+anything without one can go out again once the trip closes. NOTES.md has the rules.
 
 ## Running it
 
@@ -45,7 +46,7 @@ api /groups/$group/receipts
 ## Routes
 
 Every officer may read everything. A coordinator is an officer too, and may withdraw anyone's note,
-and settle or close anyone's trip.
+settle or close anyone's trip, and cancel anyone's request.
 
 | Write | Who | What it takes, or does |
 |-|-|-|
@@ -62,15 +63,26 @@ and settle or close anyone's trip.
 | `POST /trips` | any officer | `free_bytes`, and a `route` of `village` and `date`. An officer has one open trip at a time |
 | `POST /trips/:id/receipts` | its officer | `receipts` of `group` and `note`. They can be sent again, or after the trip has closed |
 | `POST /trips/:id/close` | its officer | Frees the notes that have no receipt |
+| `POST /groups/:id/requests` | any officer | `topic`. A group may have three requests waiting or on the way. Repeating one's topic gets 409 `duplicate`, and a fourth gets 409 `too_many_requests` |
+| `DELETE /requests/:id` | whoever entered it | Cancels the request. An answered one gets 409 `answered` |
 
 | Read with `GET` | What it shows |
 |-|-|
 | `/officers`, `/villages`, `/groups`, `/groups/:id` | Who and what is listed. A group has `last_served` and `is_neglected` |
 | `/notes?language=&topic=`, `/notes/:id`, `/notes/:id/audio` | The notes, and their audio |
 | `/trips`, `/trips?only_open=true`, `/trips/:id` | Each trip's route, and the space that it uses |
-| `/trips/:id/manifest` | The `load` to copy, and each group's `pending`, `delivered` and `missed` notes |
+| `/trips/:id/manifest` | The `load` to copy, and each group's `pending`, `delivered` and `missed` notes. A visit's `requests` were waiting when the trip was planned, and each has the visit's `notes` on its `topic` |
+| `/requests?group=&status=&needs_recording=`, `/requests/:id` | The requests, oldest first |
 | `/groups/:id/receipts`, `/notes/:id/receipts` | What was delivered |
 | `/healthz` | That the server is up. It needs no token |
+
+A request's `status` is the first of these that applies. Only trips that were planned after it was
+entered count, and topics match as in the search for notes, whatever their case.
+- `cancelled`.
+- `answered`: a trip has a receipt for its group and a note on its topic.
+- `on_the_way`: an open trip has assigned its group such a note, which isn't withdrawn.
+- `waiting`. It then also has `needs_recording`, if its group is active and a visit today could
+  bring it no note on the topic.
 
 Languages are three-letter ISO 639-3 codes, such as `lug`, `ach` and `teo`, and dates are days in
 Uganda. A list returns `items` and `next`. Pass `next` as `from` for the following page, and `limit`
@@ -78,9 +90,9 @@ for up to 200 items. On a poor connection, send a write with an `Idempotency-Key
 retry isn't done twice.
 
 The limits are 50 MB a recording, 20 GB of audio an officer, 5,000 notes that haven't expired, 50
-languages a group, 200 stops and 100 groups a route, and 5,000 receipts a request. Past trips
-and receipts stay in memory, so allow about 100 bytes each time a note is assigned to a group, and
-250 for each receipt.
+languages a group, 200 stops and 100 groups a route, and 5,000 receipts a batch. Past trips,
+receipts and requests stay in memory, so allow about 100 bytes each time a note is assigned to a
+group, twice that if the group asked for its topic, and 250 for each receipt.
 
 ## What's proved, and what's tested
 
@@ -105,16 +117,29 @@ Proved of what's saved, whichever route saves it:
   is that it closes.
 - Only a trip's officer or a coordinator can close it, or hand in its receipts. Only a note's
   uploader or a coordinator can withdraw it.
+- A new visit counts toward just the requests that its group then had waiting or on the way. It's
+  saved with whether each was waiting, and with just its own notes on each one's topic.
+- Unless it was cancelled, a request becomes answered just when a receipt comes for one of those
+  notes, from that trip and for that group. An answered or cancelled request never changes.
+- A group has at most three requests waiting or on the way. Only whoever entered one or a
+  coordinator can cancel it.
 
-Proved of the functions that plan, settle and close a trip:
+Proved of the functions that plan, settle and close a trip, and that cancel and describe a request:
 - An officer with no open trip isn't refused a route of listed villages and dates that haven't
   passed, except with `too_many_groups`.
 - A trip is saved with the route and the free space that the planner was given. Each visit is at the
   earliest stop in its group's village.
-- After the first turns, the packer never loads a note while one with more groups per byte is still
+- After the first turns, while a waiting request has nothing in the load and an eligible note for it
+  fits, each note that's loaded is for such a request.
+- After the requests, the packer never loads a note while one with more groups per byte is still
   left and fits.
 - Its officer or a coordinator isn't refused a closing, or a batch of receipts for assigned notes.
   The trip is then closed, or every receipt in the batch is saved, and no other.
+- A request that's neither answered nor cancelled is on the way just while an open trip has a note
+  for it that isn't withdrawn. So it waits again once those trips close.
+- Whoever entered a request, or a coordinator, can always cancel it unless it's answered.
+- Given the planner's list of current notes, the check behind `needs_recording` is true just when
+  the group is active and no note on the topic would be eligible for it that day.
 
 The proofs stop at the saved rows. They don't cover reading a request, signing in or writing a
 reply, or a call that panics or reaches a limit on time, memory or disk. They take the store's word
@@ -124,16 +149,19 @@ named rules in `State.rules` are also checked at run time, on every change.
 
 Only checked at run time, by the store's unique indexes, and tested:
 - An officer has one open trip, a recording is one note, and a village's name is its own.
+- A group's requests that are waiting or on the way have different topics.
 
 Only tested:
 - Ties in groups per byte, that the packer is given each group just once, that a turn is the group's
   best note and just one, and that a group that was listed earlier has a lower id. Both the packer
   and the whole server are compared with slow models.
-- That only a route of over 100 groups gets `too_many_groups`, and that expired and withdrawn notes
-  don't slow a plan down.
-- Officers who plan, hand in receipts and close trips at the same time.
+- The order among requests, that each gets its best note, and when a new request is refused.
+- That only a route of over 100 groups gets `too_many_groups`.
+- That answered and cancelled requests don't slow a plan down, and nor do expired and withdrawn
+  notes. A plan does look at the withdrawn notes that an open trip has for an unanswered request.
+- Officers who plan, ask, cancel, hand in receipts and close trips at the same time.
 - Signing in, the other permissions, what an upload needs, and what replies show, including the
-  manifest and a group's `is_neglected`.
+  manifest, the list of requests and a group's `is_neglected`.
 - Surviving crashes and disk faults, and the built server at its limits, apart from the 20 GB quota,
   which isn't tried.
 
