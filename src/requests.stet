@@ -12,7 +12,9 @@ import ./packing { Candidate }
 import ./paging { Page, PageSize }
 import ./planning
 import ./promises
-import ./state { database, max_open_requests, AdviceRequest, Name, State, Status }
+import ./state { database, AdviceRequest, Name, State, Status }
+
+const max_open_requests = 3  // for each group
 
 pub fn add_routes(edit router: http.Router<Text>) {
   router.write("POST /groups/:id/requests", ask)

@@ -107,8 +107,6 @@ pub ReceiptIndexes is store.Indexes<ReceiptKey, Receipt> {
   }
 }
 
-pub const max_open_requests = 3  // for each group
-
 pub type Outcome = answered | cancelled
 
 // A group's request for advice on a topic. It's open until it has an outcome.
@@ -366,9 +364,7 @@ pub State is saved_state.Stored {
     few_requests = requests.all_new_values(
       before.requests,
       asked => asked.group,
-      group => {
-        requests.count_by(it => it.open_for, group) <= max_open_requests
-      },
+      group => { requests.count_by(it => it.open_for, group) <= 3 },
     )
 
     kept_few_requests = tx.keeps_rule("a group has at most three open requests", few_requests)
