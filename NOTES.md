@@ -1,7 +1,10 @@
 # Notes
 
 ## Open questions
-None. The owner has decided the eight earlier ones, which are the first of the other rules below.
+- What should happen when a stop is moved past the last useful day of a note that's still pending
+  there? The ticket allows any later date, but rule 3 forbids that assignment. For now the move is
+  refused, so the officer can't record that day. The other way is to take the note off the visit,
+  but moving the stop back couldn't restore it, and a batch with its receipt would be refused.
 
 ## Rules that must always hold
 1. My load never takes more than the free space that I declared.
@@ -22,6 +25,9 @@ None. The owner has decided the eight earlier ones, which are the first of the o
     it was entered count toward it.
 11. A group has at most three requests waiting or on the way, each on a different topic.
 12. Only I or a coordinator can cancel a request that I entered.
+13. A visit's date is always that of its trip's earliest stop in its village.
+14. Moving a stop never adds a note to my phone, and never changes a receipt.
+15. Only I or a coordinator can move my trip's stops.
 
 ## Other rules
 Decided by the owner:
@@ -48,6 +54,13 @@ About requests:
   round. One with no eligible note takes none.
 - Filtering the list by a group that isn't listed gives an empty page.
 
+About moving a stop:
+- By rule 3, a move is refused if it would put a visit after the last useful day of a note that the
+  manifest shows as pending there. That includes a withdrawn note, which is still on the phone. A
+  note that this trip has delivered to that group doesn't hold the visit back.
+- If a move has several faults, the first of these is reported: a malformed body, an unknown trip,
+  another officer's trip, an unknown position, a closed trip, too early a date, and a late note.
+
 About the rest:
 - Village names are unique, whatever their case, so add the district to tell two apart. An extra
   space inside a name makes it another name, and a village can't be renamed.
@@ -57,10 +70,11 @@ About the rest:
 - An expired note's audio counts toward its uploader's 20 GB until the note is withdrawn.
 - A note's label can't be edited. To correct it, or to reuse a recording next season, withdraw the
   note and upload it again. It then counts as a new note, which no group has yet.
-- A stop can't be dated before today. If a route has a village twice, its earliest date counts.
+- A new trip's stop can't be dated before today.
 - Notes with the same groups per byte go by which expires sooner, and then by which is older. Groups
   that have waited equally long go in the order that they were listed.
-- A trip opens even if its load is empty. Its plan is then fixed: later uploads, withdrawals and
-  corrections to groups don't change it, though its manifest marks a note that was withdrawn.
+- A trip opens even if its load is empty. Its plan is then fixed, apart from its dates: later
+  uploads, withdrawals and corrections to groups don't change it, though its manifest marks a note
+  that was withdrawn.
 - A receipt has to be for a note that its trip had for that group, or its whole batch is refused.
-- A delivery is dated by its stop, or by the day that its receipt came if that's earlier.
+- A delivery takes the date that its visit has when the receipt comes, or that day if it's earlier.
