@@ -17,6 +17,7 @@ import ./notes
 import ./receipts
 import ./requests
 import ./state { database }
+import ./stops
 import ./trips
 import ./villages
 
@@ -28,6 +29,7 @@ fn add_routes(edit router: http.Router<Text>) {
   groups.add_routes(edit router)
   notes.add_routes(edit router)
   trips.add_routes(edit router)
+  stops.add_routes(edit router)
   receipts.add_routes(edit router)
   requests.add_routes(edit router)
   router.health("/healthz", () => true)

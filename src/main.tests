@@ -24,6 +24,7 @@ fn set_up(name: Str) -> Customer {
   first = created_id(plan_trip(officer, [(village, "2027-03-02")]))
   expect officer.post("/trips/{first}/close", "").status() == 200
   second = created_id(plan_trip(officer, [(village, "2027-03-09")]))
+  expect scenes.move_stop(officer, second, 0, "2027-03-10").status() == 200
   expect scenes.send_receipts(officer, second, group, [note]).status() == 204
 
   Customer {

@@ -125,7 +125,7 @@ fn answer_to(asked: OpenRequest, assigned: Set<Text>, notes: [Candidate]) -> Ans
   Answer { request: asked.id, was_waiting: asked.is_waiting, notes: Set.of(on_topic) }
 }
 
-// Every visit is saved here, so each is at the first stop in its group's village, and none has a
+// Every visit is added here, so each is at the first stop in its group's village, and none has a
 // note that its group can't understand or gets too late.
 fn add_visit(edit state: State, key: (Text, Text), route: [Stop], take visit: Visit) {
   proved require is_sound(state, key.1, route, visit)
@@ -165,7 +165,7 @@ pub fn candidates(state: State, today: Date) -> List<Candidate> {
 }
 
 // The day that the route first reaches the village, if it does.
-fn arrival_at(route: [Stop], village: Str) -> Date? {
+pub fn arrival_at(route: [Stop], village: Str) -> Date? {
   claim if result is some(date) {
     any stop in route { stop.village == village and stop.date == date }
   }

@@ -3,8 +3,8 @@ import runtime
 import server/attachments
 import server/scenarios { TestClient, day, move_clock }
 import ./scenes {
-  add_group, add_note, add_village, assigned, close_trip, created_id, loaded, send_receipts,
-  set_up_district, with_server,
+  add_group, add_note, add_village, assigned, close_trip, created_id, date_of, loaded,
+  send_receipts, set_up_district, with_server,
 }
 import ./state { AdviceRequest, Group, Label, Note, Outcome, Profile, Receipt, Village }
 
@@ -241,10 +241,6 @@ fn Region.expected_load(self, stops: [(Int, Int)], room: Int) -> List<KnownNote>
 
   while @best(stops, room, chosen, @groups) is some(note) { chosen.push(note) }
   chosen
-}
-
-fn date_of(day_of_scene: Int) -> Text {
-  "{Date { year: 2027, month: 3, day: 1 }.plus_days(day_of_scene) else panic("it's in range")}"
 }
 
 // Makes a whole trip, and compares its manifest with the model's.

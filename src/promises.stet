@@ -239,7 +239,7 @@ pub spec fn lists_requests(state: State, group: Text, visit: Visit) -> Bool {
     }
 }
 
-// Since a visit never changes, only trips that were planned after a request count toward it.
+// Since a visit's answers never change, only trips planned after a request count toward it.
 pub spec fn visits_list_requests(before: State, after: State) -> Bool {
   every key: (Text, Text) {
     if before.visits.row(key) is none and after.visits.row(key) is some(visit) {

@@ -1,8 +1,15 @@
 // Steps that the scenario tests share. They run the real server on a simulated network, disk and
 // clock, which starts on 2027-03-01 at noon in Uganda.
 import json
+import time { Date }
 import server/scenarios { Reply, TestClient, anonymous, as_user }
 import ./main
+
+pub const first_day = Date { year: 2027, month: 3, day: 1 }
+
+pub fn date_of(day_of_scene: Int) -> Text {
+  "{first_day.plus_days(day_of_scene) else panic("it's in range")}"
+}
 
 pub fn with_server(scene: fn()) {
   scenarios.run(
@@ -114,6 +121,10 @@ pub fn set_up_district() -> District {
 // Plans a trip to Kasana for the day after the scene begins, and returns its id.
 pub fn District.plan(self, officer: TestClient, free_bytes: Int = 1000) -> Text {
   created_id(plan_trip(officer, [(@kasana, "2027-03-02")], free_bytes))
+}
+
+pub fn move_stop(client: TestClient, trip: Str, position: Int, date: Str) -> Reply {
+  client.patch("/trips/{trip}/stops/{position}", json.object().put("date", date).finish())
 }
 
 pub fn close_trip(client: TestClient, trip: Str) {

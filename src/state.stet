@@ -79,6 +79,12 @@ pub data Trip {
   closed_at: Moment? = none,
 }
 
+// Whether the two differ at most in the dates of their stops.
+fn Trip.is_redated(self, other: Trip) -> Bool {
+  self == Trip { ..other, route: @route }
+    and @route.map(stop => stop.village) == other.route.map(stop => stop.village)
+}
+
 pub data TripIndexes { open_for: store.Index<Text> }
 
 // An officer has one open trip, since two loads that each fit a phone may not fit it together.
@@ -293,17 +299,25 @@ pub State is saved_state.Stored {
       tx.keeps_rule("only its officer or a coordinator changes a trip", only_own_trips)
     proved require kept_only_own_trips
 
-    trips_only_close = trips.all_changes(before.trips, (_, was, now) => {
+    plans_are_fixed = trips.all_changes(before.trips, (_, was, now) => {
       trip = was else return true
-      trip.closed_at is none and now == Trip { ..trip, closed_at: tx.now }
+      edited = now else return false
+      trip.closed_at is none
+        and (edited == Trip { ..trip, closed_at: tx.now } or edited.is_redated(trip))
     })
 
-    kept_trips_only_close =
-      tx.keeps_rule("the only change to a trip is that it closes", trips_only_close)
-    proved require kept_trips_only_close
+    kept_plans_are_fixed = tx.keeps_rule(
+      "a trip changes only while it's open, by closing or in its stops' dates",
+      plans_are_fixed,
+    )
+    proved require kept_plans_are_fixed
 
-    visits_are_fixed = visits.all_old_rows(before.visits, _ => false)
-    kept_visits_are_fixed = tx.keeps_rule("a visit never changes", visits_are_fixed)
+    visits_are_fixed = visits.all_changes(before.visits, (_, was, now) => {
+      visit = was else return true
+      now is some(edited) and edited == Visit { ..visit, date: edited.date }
+    })
+
+    kept_visits_are_fixed = tx.keeps_rule("only a visit's date changes", visits_are_fixed)
     proved require kept_visits_are_fixed
 
     receipts_are_fixed = receipts.all_old_rows(before.receipts, _ => false)

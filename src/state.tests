@@ -3,6 +3,7 @@
 import server/attachments
 
 const today = Date { year: 1970, month: 1, day: 1 }
+const tomorrow = Date { year: 1970, month: 1, day: 2 }
 const receipt = Receipt { delivered_on: today, recorded_at: Moment.epoch() }
 
 const wax = AdviceRequest {
@@ -64,7 +65,7 @@ test "what trips refer to stays" {
   expect not is_allowed("okello", state => { _ = state.notes.update("a", note => note.bytes = 2) })
 }
 
-test "a group stays in a listed village, and labels and visits aren't edited" {
+test "a group stays in a listed village, and labels and visits' notes aren't edited" {
   expect is_allowed("okello", state => {
     _ = state.groups.update("g", group => group.profile.name = "H")
   })
@@ -109,13 +110,34 @@ test "an officer opens a trip only for themselves, and one at a time" {
   expect sample.trips.has_conflict("u", open) and not sample.trips.has_conflict("u", aminas)
 }
 
-test "a trip can only be closed, and not by another officer" {
+test "a trip keeps its load, and is closed just once, and not by another officer" {
   expect may_edit_trip("okello", "t", trip => trip.closed_at = Moment.epoch())
   expect not may_edit_trip("amina", "t", trip => trip.closed_at = Moment.epoch())
   expect not may_edit_trip("okello", "t", trip => trip.load = Load(1))
   expect not may_edit_trip("okello", "closed", trip => trip.closed_at = none)
   expect not may_edit_trip("okello", "closed", trip => trip.closed_at = Moment.epoch())
   expect not is_allowed("okello", state => state.trips.remove("t"))
+}
+
+test "an open trip's stops change only their dates, and not for another officer" {
+  expect may_edit_trip("okello", "t", trip => trip.route[0].date = tomorrow)
+  expect not may_edit_trip("amina", "t", trip => trip.route[0].date = tomorrow)
+  expect not may_edit_trip("okello", "closed", trip => trip.route[0].date = tomorrow)
+  expect not may_edit_trip("okello", "t", trip => trip.route[0].village = "w")
+  expect not may_edit_trip("okello", "t", trip => trip.route = [trip.route[0], trip.route[0]])
+  expect not may_edit_trip("okello", "t", trip => trip.planned_at = Moment.epoch() - 24h)
+}
+
+fn may_edit_visit(make_edit: fn(edit Visit)) -> Bool {
+  is_allowed("okello", state => { _ = state.visits.update(("t", "g"), make_edit) })
+}
+
+test "a visit changes only its date" {
+  answer = Answer { request: "r", was_waiting: true, notes: Set() }
+  expect may_edit_visit(visit => visit.date = tomorrow)
+  expect not may_edit_visit(visit => visit.village = "w")
+  expect not may_edit_visit(visit => visit.notes = Set.of(["a", "b", "c"]))
+  expect not may_edit_visit(visit => visit.answers.push(answer))
 }
 
 test "a receipt comes from its trip's officer, is for an assigned note, and stays" {

@@ -23,7 +23,7 @@ pub fn add_routes(edit router: http.Router<Text>) {
   router.write("POST /trips/:id/close", close)
 }
 
-data TripView {
+pub data TripView {
   id: Text,
   officer: Text,
   route: List<Stop>,
@@ -34,7 +34,7 @@ data TripView {
   closed_at: Moment?,
 }
 
-TripView is Json { writes_null = true }
+pub TripView is Json { writes_null = true }
 
 fn view(id: Str, trip: Trip) -> TripView {
   TripView {
@@ -49,7 +49,7 @@ fn view(id: Str, trip: Trip) -> TripView {
   }
 }
 
-fn find_view(state: State, id: Str) -> TripView { view(id, error.found(state.trips.get(id))) }
+pub fn find_view(state: State, id: Str) -> TripView { view(id, error.found(state.trips.get(id))) }
 
 data NewTrip is Json { route: Route, free_bytes: Size }
 
