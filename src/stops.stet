@@ -38,11 +38,9 @@ fn move_stop(edit state: State, tx: Tx, id: Text, position: Int, date: Date) {
 
   trip.route[position].date = date
   arrival = planning.arrival_at(trip.route, village) else panic("the village came from the route")
-  visits = state.visits.all()
-    .under(id)
-    .keys()
-    .filter(key => state.visits.read(key, visit => visit.village == village) == true)
-  if visits.any(key => would_be_late(state, key, arrival)) {
+  visits = visits_in(state, id, village)
+  expired = trip.load.notes.keys().filter(note => expires_before(state, note, arrival))
+  if visits.any(key => has_pending(state, key, expired)) {
     fail error.conflict(
       "a pending note would reach that village after its last useful day",
       code: "note_too_late",
@@ -53,11 +51,20 @@ fn move_stop(edit state: State, tx: Tx, id: Text, position: Int, date: Date) {
   state.trips.put(id, trip)
 }
 
-// Whether that date is too late for one of the visit's notes. One with a receipt came in time.
-fn would_be_late(state: State, key: (Text, Text), date: Date) -> Bool {
+// The keys of the visits that were planned for the village, wherever their groups are now.
+fn visits_in(state: State, trip: Str, village: Str) -> List<(Text, Text)> {
+  keys = state.visits.all().under(trip).keys()
+  keys.filter(key => state.visits.read(key, visit => visit.village == village) == true)
+}
+
+fn expires_before(state: State, note: Str, date: Date) -> Bool {
+  state.notes.read(note, row => row.label.useful_until < date) == true
+}
+
+// Whether the visit has yet to deliver one of these notes.
+fn has_pending(state: State, key: (Text, Text), notes: [Text]) -> Bool {
   (trip, group) = key
-  state.visits.read(key, visit => visit.notes.any(note => {
-    state.notes.read(note, row => row.label.useful_until < date) == true
-      and not state.receipts.has((group, note, trip))
+  state.visits.read(key, visit => notes.any(note => {
+    visit.notes.has(note) and not state.receipts.has((group, note, trip))
   })) == true
 }

@@ -1,5 +1,6 @@
 // Runs the built server at every limit at once: the largest recording, the most notes, the longest
-// route, the most groups on it, the most requests and the largest batches of receipts.
+// route, the most groups on it, the most requests, the largest batches of receipts and the move
+// that changes the most visits.
 import exec
 import json { Json }
 import settings
@@ -19,7 +20,15 @@ data NewGroup is Json { name: Text = "Beekeepers", village: Text, languages: Lis
 data Stop { village: Text, date: Text = "2999-01-01" }
 data NewTrip is Json { route: List<Stop>, free_bytes: Int = 1 << 56 }
 data Trip is Json { id: Text, note_count: Int }
-data Visit { group: Text, pending: List<Text>, delivered: List<Text>, requests: List<Answer> }
+
+data Visit {
+  group: Text,
+  date: Text,
+  pending: List<Text>,
+  delivered: List<Text>,
+  requests: List<Answer>,
+}
+
 data Answer { notes: List<Text> }
 data Manifest is Json { visits: List<Visit> }
 data Receipt { group: Text, note: Text }
@@ -93,6 +102,19 @@ fn plan(api: Client, wanted: NewTrip) -> Trip {
   trip
 }
 
+fn gather(api: Client, groups: [Text], village: Str) {
+  body = json.object().put("village", village).finish()
+  for group in groups {
+    _ = api.request("/groups/{group}", web.Request { method: "PATCH", body: :json(body) })
+  }
+}
+
+fn move_first_stop(api: Client, trip: Trip, date: Str) {
+  (began, body) = (Clock.monotonic(), json.object().put("date", date).finish())
+  _ = api.request("/trips/{trip.id}/stops/0", web.Request { method: "PATCH", body: :json(body) })
+  Console.print("moved a stop to {date} in {Clock.monotonic() - began}")
+}
+
 fn visits_of(api: Client, trip: Trip) -> List<Visit> {
   reply = api.request("/trips/{trip.id}/manifest", web.Request { max_body: 64 << 20 })
   visits = json.decode<Manifest>(reply.body).visits
@@ -121,17 +143,24 @@ fn main() {
   fill_library(api)
   for topic in ["harvest", "pests", "wax"] { ask(api, groups, topic) }
 
+  // A plan is tried with the most villages, and then with every group at the stop that's to move.
+  _ = api.post("/trips/{plan(api, wanted).id}/close", :empty)
+  gather(api, groups, route[0].village)
   trip = plan(api, wanted)
+  move_first_stop(api, trip, "2998-12-31")
   for visit in visits_of(api, trip) {
     if visit.requests[0].notes != visit.pending { panic("a request lacks a note on its topic") }
     receipts = visit.pending.map(note => Receipt { group: visit.group, note })
     _ = api.post("/trips/{trip.id}/receipts", :json(json.encode(Batch { receipts })))
   }
 
+  // This is after the notes' last day, so it has to look up every receipt.
+  move_first_stop(api, trip, "2999-01-02")
   _ = exec.stop(server, :kill, 0s)
   server = start()
-  if visits_of(api, trip).any(visit => visit.delivered.size != most_notes) {
-    panic("a receipt is lost")
+  for visit in visits_of(api, trip) {
+    if visit.delivered.size != most_notes { panic("a receipt is lost") }
+    if visit.date != "2999-01-02" { panic("a move is lost") }
   }
 
   // The first requests were answered, and each new one has to look at every note.
