@@ -75,6 +75,7 @@ type Step =
   | plan(officer: Which, first: Which, second: Which)
   | receipt(Age, group: Which, note: Which)
   | close(Age)
+  | move(Age, position: Which)
 
 type Steps = List<Step> where it.size <= 20
 
@@ -129,6 +130,11 @@ test "after any trips, receipts and closings, just the eligible notes go out" (s
           at = age % model.trips.size
           close_trip(grace, model.trips[at].id)
           model.trips[at].is_open = false
+        }
+        :move(age, position) => {
+          trip = model.trips[age % model.trips.size]
+          status = scenes.move_stop(grace, trip.id, position, "2027-03-09").status()
+          expect status == if trip.is_open { 200 } else { 409 }
         }
       }
     }

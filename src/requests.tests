@@ -412,6 +412,7 @@ type Step =
   | receipt(trip: Pick, note: Pick)
   | close(Pick)
   | withdraw(Pick)
+  | move(trip: Pick, to: Pick)
 
 type Steps = List<Step> where it.size <= 20
 
@@ -508,6 +509,11 @@ fn History.apply(edit self, world: District, step: Step) {
     :withdraw(pick) => {
       expect grace.delete("/notes/{@notes[pick].id}").status() == 204
       @withdrawn.push(@notes[pick])
+    }
+    :move(pick, to) => {
+      trip = @trips[position(pick, @trips.size)]
+      reply = scenes.move_stop(grace, trip.id, 0, scenes.date_of(to))
+      expect reply.status() == if trip.is_open { 200 } else { 409 }
     }
   }
 }

@@ -1,4 +1,5 @@
 import json
+import tasks
 import server/scenarios { Reply, day, kill, move_clock, start }
 import ./scenes {
   District, add_group, add_note, assigned, close_trip, created_id, date_of, loaded, new_officer,
@@ -7,10 +8,10 @@ import ./scenes {
 
 with scenarios
 
-// Group A is in village X, and B is in Y. Notes m and n are useful until day 90.
+// Group A is in village X, and B is in Y. Both understand notes m and n.
 data Tour { world: District, x: Text, y: Text, a: Text, b: Text, m: Text, n: Text, trip: Text = "" }
 
-fn unplanned_tour() -> Tour {
+fn unplanned_tour(useful_until: [Int; 2] = [90, 90]) -> Tour {
   world = scenes.set_up_district()
   y = scenes.add_village(world.grace, "Pabbo")
   Tour {
@@ -18,8 +19,8 @@ fn unplanned_tour() -> Tour {
     y,
     a: world.group,
     b: add_group(world.grace, y, ["lug"]),
-    m: add_note(world.okello, "m", until: date_of(90)),
-    n: add_note(world.okello, "n", until: date_of(90)),
+    m: add_note(world.okello, "m", until: date_of(useful_until[0])),
+    n: add_note(world.okello, "n", until: date_of(useful_until[1])),
     world,
   }
 }
@@ -213,5 +214,122 @@ test "a stop can move past a note's last day while another gets there in time fo
     tour.deliver(tour.a, [tour.m, tour.n])
     expect refusal(tour.move(1, to: 92)) == (409, "note_too_late")
     expect tour.visits() == [(tour.a, 4), (c, 4)]
+  })
+}
+
+test "two stops in one village that move at once both count" {
+  with_server(() => {
+    var tour = unplanned_tour()
+    tour.plan([(tour.x, 1), (tour.x, 2)])
+    statuses = simulate(only: [], () => tasks.map_index(2, i => tour.move(i, to: 5 + i).status()))
+    expect statuses == [200, 200]
+    expect tour.route() == [(tour.x, 5), (tour.x, 6)] and tour.visits() == [(tour.a, 5)]
+  })
+}
+
+test "two moves at once can't make a note late between them" {
+  with_server(() => {
+    var tour = unplanned_tour()
+    tour.plan([(tour.x, 1), (tour.x, 1)])
+    statuses = simulate(only: [], () => tasks.map_index(2, i => tour.move(i, to: 91).status()))
+    expect statuses.sorted() == [200, 409] and tour.visits() == [(tour.a, 1)]
+  })
+}
+
+test "a move that races a receipt and a closing comes wholly before or after each" {
+  with_server(() => {
+    var tour = usual_tour()
+    tour.wait(99)
+    statuses = simulate(only: [], () => tasks.map_index(3, i => match i {
+      0 => tour.move(0, to: 91).status()
+      1 => scenes.send_receipts(tour.world.okello, tour.trip, tour.a, [tour.m, tour.n]).status()
+      else => tour.world.okello.post("/trips/{tour.trip}/close", "").status()
+    }))
+
+    // Only a move that comes after the receipts and before the closing is allowed.
+    expect statuses == [200, 204, 200] or statuses == [409, 204, 200]
+    on = if statuses[0] == 200 { 91 } else { 1 }
+    expect tour.route()[0] == (tour.x, on) and tour.visits().has((tour.a, on))
+    expect tour.receipts(tour.a) == [(tour.m, 1), (tour.n, 1)]
+    expect tour.shown().json_at("closed_at") != "null"
+  })
+}
+
+// A slow model of one trip, written from the ticket and rule 3. The route is X, Y and X again, and
+// the groups are A, B and C, which is in X.
+type Place = Int where 0 <= it <= 2
+type Which = Int where 0 <= it <= 1
+type Day = Int where -1 <= it <= 7
+
+type Step = move(Place, to: Day) | receipt(group: Place, note: Which) | wait
+type Steps = List<Step> where it.size <= 20
+
+const last_days: [Int; 2] = [2, 5]
+
+// Pairs are a group and a note. B is reached too late for note 0.
+data Journey {
+  stops: List<Int> = [1, 3, 4],
+  pending: List<(Int, Int)> = [(0, 0), (0, 1), (1, 1), (2, 0), (2, 1)],
+  delivered_on: Map<(Int, Int), Int> = Map(),
+  today: Int = 0,
+}
+
+fn Journey.visit_day(self, group: Int) -> Int {
+  if group == 1 { @stops[1] } else { min(@stops[0], @stops[2]) }
+}
+
+// These two return the status that the step should get.
+fn Journey.move(edit self, position: Int, to: Int) -> Int {
+  if to < 0 { return 400 }
+  was = replace(edit @stops[position], to)
+  if @pending.all(((group, note)) => @visit_day(group) <= last_days[note]) { return 200 }
+  @stops[position] = was
+  409
+}
+
+fn Journey.receive(edit self, pair: (Int, Int)) -> Int {
+  if @pending.has(pair) { @delivered_on[pair] = min(@visit_day(pair.0), @today) }
+  @pending.retain(other => other != pair)
+  if @delivered_on.has(pair) { 204 } else { 400 }
+}
+
+test "after any moves and receipts, the dates and notes are as a slow model says" (steps: Steps) {
+  set_time_limit(5m)
+  with_server(() => {
+    var tour = unplanned_tour(last_days), model = Journey {}
+    groups = [tour.a, tour.b, add_group(tour.world.grace, tour.x, ["lug"])]
+    notes = [tour.m, tour.n]
+    tour.plan([(tour.x, 1), (tour.y, 3), (tour.x, 4)])
+
+    // Another trip visits X too, and its dates stay as they are.
+    other = "/trips/{tour.world.plan(tour.world.grace)}/manifest"
+    others_plan = tour.world.okello.get(other).body
+
+    for step in steps {
+      match step {
+        :move(position, to) => expect tour.move(position, to).status() == model.move(position, to)
+        :receipt(group, note) => {
+          reply = scenes.send_receipts(tour.world.okello, tour.trip, groups[group], [notes[note]])
+          expect reply.status() == model.receive((group, note))
+        }
+        :wait => {
+          tour.wait(2)
+          model.today += 2
+        }
+      }
+
+      expect tour.route().map(stop => stop.1) == model.stops
+      visits = List.filled_by(3, at => (copy groups[at], model.visit_day(at)))
+      expect tour.visits() == visits.sorted_by(visit => visit.1)
+    }
+
+    expect tour.world.okello.get(other).body == others_plan
+    for at, group in groups {
+      pending = model.pending.filter(pair => pair.0 == at).map(pair => notes[pair.1])
+      expect assigned(tour.world.okello, tour.trip, group) == pending
+      expect tour.receipts(group) == [0, 1].filter_map(note => {
+        model.delivered_on.get((at, note)).map(on => (copy notes[note], on))
+      })
+    }
   })
 }
