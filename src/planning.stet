@@ -43,6 +43,9 @@ pub fn plan_trip(edit state: State, edit tx: Tx, route: Route, free_bytes: Size)
     promises.stays_valid(old state, state)
   }
 
+  claim if promises.visits_follow_stops(old state) { promises.visits_follow_stops(state) }
+  claim if promises.nothing_is_late(old state) { promises.nothing_is_late(state) }
+
   today = calendar.date_at(tx.now)
   check_route(state, route, today)
   if state.trips.count_by(it => it.open_for, tx.user_id) > 0 {
@@ -80,6 +83,8 @@ fn save_plan(
   proved require every group in groups { describes_group(state, trip.route, notes, group) }
   claim (old state).trips.row(id) is none and identical(state.trips.row(id), some(old trip))
   claim promises.visits_list_requests(old state, state)
+  claim if promises.visits_follow_stops(old state) { promises.visits_follow_stops(state) }
+  claim if promises.nothing_is_late(old state) { promises.nothing_is_late(state) }
   claim state.trips.differs_only_at(old state.trips, id)
   claim every other: Text, group: Text, note: Text {
     is_assigned(state, other, group, note)
@@ -95,6 +100,7 @@ fn save_plan(
     }
 
     invariant promises.visits_list_requests(old state, state)
+    invariant adds_sound_visits(old state, state, id, trip.route)
 
     assigned = trip.load.notes_for(group, notes)
     visit = Visit {
@@ -350,6 +356,15 @@ spec fn is_sound(state: State, group_id: Str, route: [Stop], visit: Visit) -> Bo
         and group.profile.languages.has(note.label.language)
         and visit.date <= note.label.useful_until
     }
+}
+
+spec fn adds_sound_visits(before: State, after: State, trip: Text, route: [Stop]) -> Bool {
+  every key: (Text, Text) {
+    identical(after.visits.row(key), before.visits.row(key))
+      or (key.0 == trip
+        and after.visits.row(key) is some(visit)
+        and is_sound(before, key.1, route, visit))
+  }
 }
 
 spec fn has_groups_of(state: State, village: Text, found: [Recipient]) -> Bool {

@@ -52,6 +52,22 @@ pub spec fn may_plan(state: State, officer: Text, route: [Stop], now: Moment) ->
     }
 }
 
+// With that stop on that date, some stop would still be in time for each note that's pending there.
+pub spec fn may_move(state: State, id: Text, position: Int, date: Date) -> Bool {
+  state.trips.row(id) is some(trip)
+    and trip.closed_at is none
+    and day_in_uganda(trip.planned_at) <= date
+    and trip.route.get(position) is some(moved)
+    and every group: Text, note: Text {
+      if state.visits.row((id, group))?.village == moved.village
+          and is_undelivered(state, id, group, note) {
+        is_in_time(state, note, date) or any at, stop in trip.route {
+          at != position and stop.village == moved.village and is_in_time(state, note, stop.date)
+        }
+      }
+    }
+}
+
 pub spec fn added_trip(before: State, after: State, trip: Text) -> Trip? {
   if before.trips.row(trip) is none { after.trips.row(trip) } else { none }
 }
@@ -328,6 +344,41 @@ pub spec fn lacks_note(state: State, group: Text, topic: Text, today: Date) -> B
   }
 }
 
+pub spec fn is_arrival(route: [Stop], village: Text, date: Date) -> Bool {
+  (any stop in route { stop.village == village and stop.date == date }) and every stop in route {
+    if stop.village == village { date <= stop.date }
+  }
+}
+
+// Each visit is dated by its trip's earliest stop in its village.
+pub spec fn visits_follow_stops(state: State) -> Bool {
+  every key: (Text, Text) {
+    if state.visits.row(key) is some(visit) {
+      state.trips.row(key.0) is some(trip) and is_arrival(trip.route, visit.village, visit.date)
+    }
+  }
+}
+
+pub spec fn is_in_time(state: State, note: Text, date: Date) -> Bool {
+  state.notes.row(note) is some(row) and date <= row.label.useful_until
+}
+
+pub spec fn is_undelivered(state: State, trip: Text, group: Text, note: Text) -> Bool {
+  is_assigned(state, trip, group, note) and state.receipts.row((group, note, trip)) is none
+}
+
+// No note is due, or is recorded as delivered, after its last useful day.
+pub spec fn nothing_is_late(state: State) -> Bool {
+  (every trip: Text, group: Text, note: Text {
+    if state.visits.row((trip, group)) is some(visit) and is_undelivered(state, trip, group, note) {
+      is_in_time(state, note, visit.date)
+    }
+  })
+    and every key: ReceiptKey {
+      if state.receipts.row(key) is some(receipt) { is_in_time(state, key.1, receipt.delivered_on) }
+    }
+}
+
 // An officer is never asked to hand over a note that isn't on their phone, and two officers are
 // never on their way to one group with the same note.
 pub spec fn is_valid(state: State) -> Bool {
@@ -343,7 +394,10 @@ pub spec fn is_valid(state: State) -> Bool {
     }
 }
 
-pub proof fn a_new_store_is_valid() { claim is_valid(State {}) }
+pub proof fn a_new_store_is_valid() {
+  claim is_valid(State {})
+  claim visits_follow_stops(State {}) and nothing_is_late(State {})
+}
 
 // This is for a change that adds one trip, and leaves the others alone.
 pub proof fn stays_valid(before: State, after: State) {

@@ -48,6 +48,7 @@ fn settle(edit state: State, tx: Tx, id: Text, deliveries: [Delivery]) {
   }
 
   claim if succeeds { promises.answers_by_receipts(old state, state) }
+  claim if promises.nothing_is_late(old state) { promises.nothing_is_late(state) }
 
   access.check_acts_for(tx, error.found(state.officer_of(id)))
   for at, delivery in deliveries {
@@ -58,6 +59,7 @@ fn settle(edit state: State, tx: Tx, id: Text, deliveries: [Delivery]) {
 
     invariant promises.answers_by_receipts(old state, state)
     invariant only_answers(old state, state)
+    invariant if promises.nothing_is_late(old state) { promises.nothing_is_late(state) }
 
     due = error.check_field(
       "receipts[{at}]",

@@ -395,6 +395,10 @@ pub State is saved_state.Stored {
       proved require promises.dates_receipts(before, after, tx.now)
       proved require if promises.is_valid(before) { promises.is_valid(after) }
       proved require if promises.is_valid(before) { promises.closing_frees_notes(before, after) }
+      proved require if promises.visits_follow_stops(before) { promises.visits_follow_stops(after) }
+      proved require if promises.is_valid(before) and promises.nothing_is_late(before) {
+        promises.nothing_is_late(after)
+      }
     }
   }
 }
