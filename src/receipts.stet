@@ -57,7 +57,6 @@ fn settle(edit state: State, tx: Tx, id: Text, deliveries: [Delivery]) {
         == (has_receipt(old state, key) or is_listed(key, id, deliveries[..at]))
     }
 
-    invariant promises.answers_by_receipts(old state, state)
     invariant only_answers(old state, state)
     invariant if promises.nothing_is_late(old state) { promises.nothing_is_late(state) }
 

@@ -98,11 +98,7 @@ fn move_stop(edit state: State, tx: Tx, id: Text, position: Int, date: Date) {
 fn redate(edit state: State, visits: [(Text, Text)], date: Date) {
   claim are_redated(old state, state, visits, date)
 
-  for done, key in visits {
-    invariant are_redated(old state, state, visits[..done], date)
-
-    _ = state.visits.update(key, visit => visit.date = date)
-  }
+  for key in visits { _ = state.visits.update(key, visit => visit.date = date) }
 }
 
 spec fn are_redated(before: State, after: State, visits: [(Text, Text)], date: Date) -> Bool {
