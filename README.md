@@ -37,7 +37,8 @@ trip=$(api /trips --json \
 api /trips/$trip/manifest
 api /notes/$note/audio -o copy.amr
 
-# Back from the trip.
+# Back from the trip, which rain put off by a day.
+api /trips/$trip/stops/0 -X PATCH --json '{"date":"2030-03-06"}'
 api /trips/$trip/receipts --json '{"receipts":[{"group":"'$group'","note":"'$note'"}]}'
 api /trips/$trip/close -X POST
 api /groups/$group/receipts
@@ -46,7 +47,7 @@ api /groups/$group/receipts
 ## Routes
 
 Every officer may read everything. A coordinator is an officer too, and may withdraw anyone's note,
-settle or close anyone's trip, and cancel anyone's request.
+settle or close anyone's trip, move its stops, and cancel anyone's request.
 
 | Write | Who | What it takes, or does |
 |-|-|-|
@@ -61,6 +62,7 @@ settle or close anyone's trip, and cancel anyone's request.
 | `POST /notes` | any officer | The body is the audio. The query has `language`, `topic`, `useful_from`, `useful_until`, and optionally `recorded_by`, a group that then isn't sent its own note. A recording that's already here gets 409, with its `id` |
 | `DELETE /notes/:id` | its uploader | Withdraws the note, and deletes its audio |
 | `POST /trips` | any officer | `free_bytes`, and a `route` of `village` and `date`. An officer has one open trip at a time |
+| `PATCH /trips/:id/stops/:position` | its officer | `date`, no earlier than the day the trip was planned. Positions count from 0 in the `route`. The visits in that village take its earliest stop's date, and keep their notes. A closed trip gets 409 `trip_closed`, and a move that would put a visit after a pending note's last useful day gets 409 `note_too_late` |
 | `POST /trips/:id/receipts` | its officer | `receipts` of `group` and `note`. They can be sent again, or after the trip has closed |
 | `POST /trips/:id/close` | its officer | Frees the notes that have no receipt |
 | `POST /groups/:id/requests` | any officer | `topic`. A group may have three requests waiting or on the way. Repeating one's topic gets 409 `duplicate`, and a fourth gets 409 `too_many_requests` |
@@ -113,10 +115,13 @@ Proved of what's saved, whichever route saves it:
   one ahead of it. A group is ahead if its receipts show a longer wait, or the same wait and a lower
   id.
 - A receipt is never changed or removed, and is for a note that its trip had for that group. It's
-  dated by its stop, or by the day that it came if that's earlier. The only change to a planned trip
-  is that it closes.
-- Only a trip's officer or a coordinator can close it, or hand in its receipts. Only a note's
-  uploader or a coordinator can withdraw it.
+  dated as its visit then was, or by the day that it came if that's earlier.
+- A trip changes only while it's open, by closing or in its stops' dates. Only a visit's date
+  changes, and it's always that of its trip's earliest stop in its village.
+- However stops are moved, no note is still due after its last useful day, and no receipt is dated
+  after it.
+- Only a trip's officer or a coordinator can close it, move its stops or hand in its receipts. Only
+  a note's uploader or a coordinator can withdraw it.
 - A new visit counts toward just the requests that its group then had waiting or on the way. It's
   saved with whether each was waiting, and with just its own notes on each one's topic.
 - Unless it was cancelled, a request becomes answered just when a receipt comes for one of those
@@ -124,7 +129,8 @@ Proved of what's saved, whichever route saves it:
 - A group has at most three requests waiting or on the way. Only whoever entered one or a
   coordinator can cancel it.
 
-Proved of the functions that plan, settle and close a trip, and that cancel and describe a request:
+Proved of the functions that plan, settle and close a trip, move a stop, and cancel and describe a
+request:
 - An officer with no open trip isn't refused a route of listed villages and dates that haven't
   passed, except with `too_many_groups`.
 - A trip is saved with the route and the free space that the planner was given. Each visit is at the
@@ -135,6 +141,10 @@ Proved of the functions that plan, settle and close a trip, and that cancel and 
   left and fits.
 - Its officer or a coordinator isn't refused a closing, or a batch of receipts for assigned notes.
   The trip is then closed, or every receipt in the batch is saved, and no other.
+- A move succeeds just when its officer or a coordinator makes it, the trip is open and has that
+  stop, the date isn't before the trip was planned, and no note that's pending there would be late.
+  That stop then has the date, and no other stop changes. No visit is added, and no receipt or
+  request is touched. A move that's refused changes nothing.
 - A request that's neither answered nor cancelled is on the way just while an open trip has a note
   for it that isn't withdrawn. So it waits again once those trips close.
 - Whoever entered a request, or a coordinator, can always cancel it unless it's answered.
@@ -143,9 +153,10 @@ Proved of the functions that plan, settle and close a trip, and that cancel and 
 
 The proofs stop at the saved rows. They don't cover reading a request, signing in or writing a
 reply, or a call that panics or reaches a limit on time, memory or disk. They take the store's word
-for how it keeps rows. That no two open trips share a delivery, and so that closing one frees it, is
-proved of a new store and kept by every change, but isn't checked in data that's already there. The
-named rules in `State.rules` are also checked at run time, on every change.
+for how it keeps rows. Four things are proved of a new store and kept by every change, but aren't
+checked in data that's already there: that assigned notes are on the phone, that no two open trips
+share a delivery (so closing one frees it), that visits follow their stops, and that no note is
+late. The named rules in `State.rules` are also checked at run time, on every change.
 
 Only checked at run time, by the store's unique indexes, and tested:
 - An officer has one open trip, a recording is one note, and a village's name is its own.
@@ -159,7 +170,8 @@ Only tested:
 - That only a route of over 100 groups gets `too_many_groups`.
 - That answered and cancelled requests don't slow a plan down, and nor do expired and withdrawn
   notes. A plan does look at the withdrawn notes that an open trip has for an unanswered request.
-- Officers who plan, ask, cancel, hand in receipts and close trips at the same time.
+- Which error a refused move gets.
+- Officers who plan, ask, cancel, move stops, hand in receipts and close trips at the same time.
 - Signing in, the other permissions, what an upload needs, and what replies show, including the
   manifest, the list of requests and a group's `is_neglected`.
 - Surviving crashes and disk faults, and the built server at its limits, apart from the 20 GB quota,
