@@ -118,8 +118,8 @@ Proved of what's saved, whichever route saves it:
   dated as its visit then was, or by the day that it came if that's earlier.
 - A trip changes only while it's open, by closing or in its stops' dates. Only a visit's date
   changes, and it's always that of its trip's earliest stop in its village.
-- However stops are moved, no note is still due after its last useful day, and no receipt is dated
-  after it.
+- However stops are moved, no visit is dated after the last useful day of a note that it has yet to
+  deliver, and no receipt is dated after its note's.
 - Only a trip's officer or a coordinator can close it, move its stops or hand in its receipts. Only
   a note's uploader or a coordinator can withdraw it.
 - A new visit counts toward just the requests that its group then had waiting or on the way. It's
