@@ -100,74 +100,79 @@ group, twice that if the group asked for its topic, and 250 for each receipt.
 
 A note is *eligible* for a group if the group is active, understands the note and didn't record it,
 the note isn't withdrawn, the route reaches the group's village by the note's last useful day, and
-the group has no receipt for it and no open trip is bringing it. src/promises.stet says that, and
-the promises below about plans, in terms of the saved rows.
+the group has no receipt for it and no open trip is bringing it. A *visit* is one trip's call on one
+group, with a date and the notes assigned to that group. src/promises.stet has the exact terms.
 
-Proved of what's saved, whichever route saves it:
-- A trip's load lists each note once, and their stored sizes add up to no more than the trip's free
-  space. Each of them is assigned to some group. A note is saved with the size of its audio.
+Proved of every change to the saved data:
+- A trip's load has each note once, and their audio fits in the trip's free space. Each of them is
+  assigned to some group.
 - A group is assigned only notes that are on that trip's phone, and that were eligible for it when
   the trip was planned. No two open trips are bringing a group the same note.
 - A new trip assigns each group every eligible note, except those too large for the space left.
 - Once a trip closes, only a receipt keeps one of its notes from going to that group again. So the
   next trip takes it, if it's otherwise eligible and there's room.
 - Until a neglected group has a note, or none for it fits, every note loaded is for that group or
-  one ahead of it. A group is ahead if its receipts show a longer wait, or the same wait and a lower
-  id.
-- A receipt is never changed or removed, and is for a note that its trip had for that group. It's
-  dated as its visit then was, or by the day that it came if that's earlier.
-- A trip changes only while it's open, by closing or in its stops' dates. Only a visit's date
-  changes, and it's always that of its trip's earliest stop in its village.
-- However stops are moved, no visit is dated after the last useful day of a note that it has yet to
-  deliver, and no receipt is dated after its note's.
+  one ahead of it. A group is ahead if its receipts show a longer wait, and a tie goes to the lower
+  id. That this is the group listed first is only tested.
+- A receipt is never changed or removed, and is for a note that its trip had for that group. It
+  takes the date that its visit had when it was handed in, or that day's date if that's earlier.
+- A trip changes only while it's open, by closing or in its stops' dates. Its load and its visits'
+  notes never change.
+- A visit's date is always that of its trip's earliest stop in its village.
+- However stops are moved, no pending note is due after its last useful day, and no receipt is dated
+  after that day. These are the recorded dates: a note that was really handed over too late is still
+  recorded as in time.
 - Only a trip's officer or a coordinator can close it, move its stops or hand in its receipts. Only
   a note's uploader or a coordinator can withdraw it.
-- A new visit counts toward just the requests that its group then had waiting or on the way. It's
-  saved with whether each was waiting, and with just its own notes on each one's topic.
-- Unless it was cancelled, a request becomes answered just when a receipt comes for one of those
-  notes, from that trip and for that group. An answered or cancelled request never changes.
+- A visit counts toward just the requests that its group had waiting or on the way when the trip was
+  planned. It records which were waiting, and which of its notes are on each one's topic.
+- A request becomes answered just when a visit that counts toward it gets a receipt for a note on
+  its topic, unless it was cancelled first. An answered or cancelled request never changes.
 - A group has at most three requests waiting or on the way. Only whoever entered one or a
   coordinator can cancel it.
 
 Proved of the functions that plan, settle and close a trip, move a stop, and cancel and describe a
 request:
 - An officer with no open trip isn't refused a route of listed villages and dates that haven't
-  passed, except with `too_many_groups`.
-- A trip is saved with the route and the free space that the planner was given. Each visit is at the
-  earliest stop in its group's village.
+  passed, except with `too_many_groups`. That this takes over 100 groups is only tested.
+- A trip is saved with the route and the free space that the planner was given. Each visit is in the
+  village where its group then was.
 - After the first turns, while a waiting request has nothing in the load and an eligible note for it
   fits, each note that's loaded is for such a request.
 - After the requests, the packer never loads a note while one with more groups per byte is still
-  left and fits.
-- Its officer or a coordinator isn't refused a closing, or a batch of receipts for assigned notes.
-  The trip is then closed, or every receipt in the batch is saved, and no other.
-- A move succeeds just when its officer or a coordinator makes it, the trip is open and has that
-  stop, the date isn't before the trip was planned, and no note that's pending there would be late.
-  That stop then has the date, and no other stop changes. No visit is added, and no receipt or
+  left and fits. That it's given each group just once, and how it breaks ties, are only tested.
+- A trip's officer or a coordinator can always close it, and can always hand in receipts for its
+  assigned notes. Every receipt in such a batch is saved, and no other.
+- A move succeeds just when the trip's officer or a coordinator makes it, the trip is open and has
+  that stop, the date isn't before the trip was planned, and no note that's pending there would be
+  late. That stop then has the date, and no other stop changes. No visit is added, and no receipt or
   request is touched. A move that's refused changes nothing.
 - A request that's neither answered nor cancelled is on the way just while an open trip has a note
   for it that isn't withdrawn. So it waits again once those trips close.
 - Whoever entered a request, or a coordinator, can always cancel it unless it's answered.
-- Given the planner's list of current notes, the check behind `needs_recording` is true just when
-  the group is active and no note on the topic would be eligible for it that day.
+- The check for `needs_recording` is true just when the group is active and no note on the topic
+  would be eligible for it that day. That replies use it, with the current notes and just for a
+  waiting request, is only tested.
 
-The proofs stop at the saved rows. They don't cover reading a request, signing in or writing a
-reply, or a call that panics or reaches a limit on time, memory or disk. They take the store's word
-for how it keeps rows. Four things are proved of a new store and kept by every change, but aren't
-checked in data that's already there: that assigned notes are on the phone, that no two open trips
-share a delivery (so closing one frees it), that visits follow their stops, and that no note is
-late. The named rules in `State.rules` are also checked at run time, on every change.
+The proofs stop at the saved data. They don't cover reading an HTTP call, signing in or writing a
+reply, or a call that panics or reaches a limit on time, memory or disk. They trust the store to
+keep what it's given. The named rules in `State.rules` are also checked on every change.
+
+These rules hold in a new store and are kept by every change, but data that's already there isn't
+checked for them:
+- Assigned notes are on the phone.
+- No two open trips are bringing a group the same note, so closing one frees it.
+- A visit has the date of its village's earliest stop.
+- No pending note or receipt is dated after the note's last useful day.
 
 Only checked at run time, by the store's unique indexes, and tested:
 - An officer has one open trip, a recording is one note, and a village's name is its own.
 - A group's requests that are waiting or on the way have different topics.
 
 Only tested:
-- Ties in groups per byte, that the packer is given each group just once, that a turn is the group's
-  best note and just one, and that a group that was listed earlier has a lower id. Both the packer
+- That a neglected group's first turn is just one note, and its best. The loads of both the packer
   and the whole server are compared with slow models.
 - The order among requests, that each gets its best note, and when a new request is refused.
-- That only a route of over 100 groups gets `too_many_groups`.
 - That answered and cancelled requests don't slow a plan down, and nor do expired and withdrawn
   notes. A plan does look at the withdrawn notes that an open trip has for an unanswered request.
 - Which error a refused move gets.
