@@ -51,3 +51,46 @@ Each was seen. Most look deliberate, but could hurt a user.
   and 150 open trips. The slowest single plan, move or manifest that was timed took 0.7 s.
 
 The 20 GB quota and a full disk weren't tried.
+
+## 2027-01-08, second review, at cd9f206
+
+No new bug. This looked where the first review didn't. The code hasn't changed since, so that
+review's bug in retries is still open.
+
+### For the owner to decide
+Each was seen. None is clearly against the rules, but each could hurt a user.
+1. **A late receipt doesn't reach a second trip.** A trip closes with no receipt for a note that's
+   useful until day 3, and a second trip loads it for day 1. The first trip's receipt then comes.
+   The second manifest still shows the note as pending, and moving that stop to day 5 gets 409
+   `note_too_late`, over a note that the group already has.
+2. **Correcting a group's village leaves its notes held.** A trip to X loads a note for a group,
+   which is then moved to Y. While that trip is open, another trip to Y loads nothing for the group.
+3. **Topics that look alike don't match.** A request for `ng’ombe`, with a curly apostrophe, has
+   `needs_recording` true beside a usable note on `ng'ombe`. So does one with a doubled space, a
+   final full stop or a zero-width space.
+4. **A misspelled name in a query is ignored,** though one in a JSON body gets 400. An upload with
+   `recordedby=` gets 201, and the next trip assigns the group its own recording.
+5. **At 5,000 current notes, a repeated recording gets `too_many_notes`,** with no `id`. So an officer
+   who lost the reply to the last upload isn't told that it was saved. A retry with its key is right.
+6. **`/healthz` says 200 while nothing can be saved:** with a full or failing disk, or with the data
+   folder removed. The writes themselves are refused, with 507 or 503.
+7. **A download's file name has no extension.** It's just the note's id, so a phone that goes by the
+   extension may not play it. No phone was tried.
+
+### Tried, with no fault found
+- Time passing: 24 scenes of 400 random steps, over 5,600 days in all, with 542 trips and with power
+  failures, against a model written for this review. It compared loads, manifests, neglect,
+  receipts' dates, requests and refusals. Also a clock that's set a year ahead, and back.
+- Data saved by 08a495d, 4c4d293 and e1b16df, after a kill and after a clean stop. It opens, and its
+  open trip's stop can be moved.
+- The 20 GB quota: exact to the byte, with four uploads racing for the last 50 MB, and after a kill.
+  Withdrawing frees both the quota and the disk.
+- A full disk and failing syncs, in a scene. Writes are refused, change nothing, and work again after.
+- Full memory (`STET_MEMORY=256M`). Plans get 507 and a large manifest 503, while receipts, closing
+  and signing in still work. A restart with more memory cures it.
+- 3,000 groups, 5,000 notes, 9,000 open requests and 30 open trips of 500,000 assignments each. A
+  filtered list of requests took under 0.1 s, and a restart 4 s. Sixteen 37 MB manifests at once.
+- Odd account names and passwords. Disabling, a reset or a logout amid an upload. A session's end
+  after 30 days. A key reused for other audio, or by another officer.
+- A second server on the same data. A data folder that's linked, or is copied, moved or removed
+  while in use. Lists paged across a restart, and README's example as it's written.
