@@ -1,5 +1,7 @@
 // Writes that are sent again with their Idempotency-Key, by an officer who never saw the reply.
-import server/scenarios { TestClient, day, kill, start, wait }
+import json
+import tasks
+import server/scenarios { Reply, TestClient, day, kill, power_loss, start, wait }
 import ./scenes { created_id, date_of, log_in, set_up_district, upload_path, with_server }
 
 with scenarios
@@ -51,5 +53,96 @@ test "a late retry of a move, a request or a group undoes no correction" {
     requests = world.grace.get("/requests")
     expect requests.int_at("items.size") == 1 and requests.text_at("items.0.status") == "cancelled"
     expect world.grace.get("/groups").int_at("items.size") == 2
+  })
+}
+
+data Write { by: Text, method: Text, path: Text, body: Text }
+
+fn Write.send(self, client: TestClient, key: Int) -> Reply {
+  client.with_header("idempotency-key", "{key}").call(@method, @path, @body)
+}
+
+// Each write's key is its position.
+data Sent { writes: List<Write> = [] }
+
+fn Sent.add(edit self, by: TestClient, method: Str, path: Str, body: Str = "") -> Reply {
+  write = Write { by: by.name, method, path, body }
+  reply = write.send(by, key: @writes.size)
+  expect 200 <= reply.status() <= 204
+  @writes.push(write)
+  reply
+}
+
+// Sends them all again at once, and returns each one's status and body.
+fn Sent.retry(self) -> List<(Int, Text)> {
+  (grace, okello) = (log_in("grace"), log_in("okello"))
+  tasks.map_index(@writes.size, key => {
+    reply = @writes[key].send(if @writes[key].by == "grace" { grace } else { okello }, key)
+    (reply.status(), copy reply.body)
+  })
+}
+
+// Uses every route that writes, but for signing in and out, which ignore a key. Okello's keys have
+// to outlast the changes to his account.
+fn send_every_write() -> Sent {
+  var sent = Sent {}
+  grace = log_in("grace")
+  account = `{"name":"okello","password":"okello password"}`
+  officer = created_id(sent.add(grace, "POST", "/officers", account))
+  village = created_id(sent.add(grace, "POST", "/villages", `{"name":"Kasana"}`))
+  profile = `{"name":"A","village":"X","languages":["lug"]}`.replace("X", village)
+  group = created_id(sent.add(grace, "POST", "/groups", profile))
+  _ = sent.add(grace, "PATCH", "/groups/{group}", `{"name":"B"}`)
+
+  okello = log_in("okello")
+  note = created_id(sent.add(okello, "POST", upload_path(until: date_of(5)), "buzz"))
+  asked = created_id(sent.add(okello, "POST", "/groups/{group}/requests", `{"topic":"wax"}`))
+  plan = `{"free_bytes":9,"route":[{"village":"X","date":"2027-03-02"}]}`.replace("X", village)
+  trip = created_id(sent.add(okello, "POST", "/trips", plan))
+  _ = sent.add(okello, "PATCH", "/trips/{trip}/stops/0", `{"date":"2027-03-03"}`)
+  batch = `{"receipts":[{"group":"G","note":"N"}]}`.replace("G", group).replace("N", note)
+  _ = sent.add(okello, "POST", "/trips/{trip}/receipts", batch)
+  _ = sent.add(okello, "POST", "/trips/{trip}/close")
+  _ = sent.add(okello, "DELETE", "/requests/{asked}")
+  _ = sent.add(okello, "DELETE", "/notes/{note}")
+
+  passwords = `{"old_password":"okello password","password":"mine alone now"}`
+  _ = sent.add(log_in("okello"), "PUT", "/me/password", passwords)
+  _ = sent.add(grace, "PUT", "/officers/{officer}/access", `{"is_enabled":false}`)
+  _ = sent.add(grace, "PUT", "/officers/{officer}/password", `{"password":"okello password"}`)
+  _ = sent.add(grace, "PUT", "/officers/{officer}/access", `{"is_enabled":true}`)
+  sent
+}
+
+fn all_lists() -> List<Text> {
+  grace = log_in("grace")
+  ["officers", "villages", "groups", "notes", "trips", "requests"].map(list => {
+    copy grace.get("/{list}").body
+  })
+}
+
+type Hour = Int where 0 <= it < 90 * 24
+data Retry { hour: Hour, after_power_loss: Bool }
+type Retries = List<Retry> where it.size <= 3
+
+test "for 90 days, any retry is answered as on the first day and does nothing" (retries: Retries) {
+  set_time_limit(5m)
+  with_server(() => {
+    sent = send_every_write()
+    (lists, first_day_replies) = (all_lists(), sent.retry())
+    last = Retry { hour: 90 * 24 - 1, after_power_loss: false }
+    var waited = 0s
+    for retry in retries.sorted_by(retry => retry.hour) + [last] {
+      due = 1h * retry.hour + 59m
+      wait(due - waited, jumps: 3)
+      waited = due
+      if retry.after_power_loss {
+        power_loss()
+        start([])
+      }
+
+      expect sent.retry() == first_day_replies
+      expect all_lists() == lists
+    }
   })
 }
