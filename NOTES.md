@@ -28,6 +28,7 @@
 13. A visit's date is always that of its trip's earliest stop in its village.
 14. Moving a stop never adds a note to my phone, and never changes a receipt.
 15. Only I or a coordinator can move my trip's stops.
+16. A write that I retry with its key within 90 days is never done twice.
 
 ## Other rules
 Decided by the owner:

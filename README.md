@@ -88,13 +88,17 @@ entered count, and topics match as in the search for notes, whatever their case.
 
 Languages are three-letter ISO 639-3 codes, such as `lug`, `ach` and `teo`, and dates are days in
 Uganda. A list returns `items` and `next`. Pass `next` as `from` for the following page, and `limit`
-for up to 200 items. On a poor connection, send a write with an `Idempotency-Key` header, so that a
-retry isn't done twice.
+for up to 200 items.
+
+On a poor connection, send each write with an `Idempotency-Key` header of its own. For 90 days, a
+retry with that key gets the first reply and isn't done again, even after a restart or a new
+sign-in. After that it counts as a new write.
 
 The limits are 50 MB a recording, 20 GB of audio an officer, 5,000 notes that haven't expired, 50
 languages a group, 200 stops and 100 groups a route, and 5,000 receipts a batch. Past trips,
 receipts and requests stay in memory, so allow about 100 bytes each time a note is assigned to a
-group, twice that if the group asked for its topic, and 250 for each receipt.
+group, twice that if the group asked for its topic, and 250 for each receipt. A key takes about 500
+bytes and the size of its reply, for its 90 days.
 
 ## What's proved, and what's tested
 

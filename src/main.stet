@@ -23,6 +23,10 @@ import ./villages
 
 const max_audio_per_officer = 20_000_000_000
 
+// An officer may be out of reach for weeks before they can retry a write.
+const days_to_keep_keys = 90
+const max_keys_per_day = 100_000  // for each officer, on average over those days
+
 fn add_routes(edit router: http.Router<Text>) {
   accounts.add_routes(edit router)
   villages.add_routes(edit router)
@@ -53,8 +57,13 @@ fn main() {
 
   // Check the settings first, since opening the data may upgrade it, and that can't be undone.
   http_config.validate(host)
-  files = attachments.Options { max_bytes_per_owner: max_audio_per_officer }
-  with saved_state.Store = database.open(saved_state.Options { files }) {
+  store_options = saved_state.Options {
+    files: attachments.Options { max_bytes_per_owner: max_audio_per_officer },
+    idempotency_key_ttl: 24h * days_to_keep_keys,
+    max_idempotency_keys_per_caller: max_keys_per_day * days_to_keep_keys,
+  }
+
+  with saved_state.Store = database.open(store_options) {
     members.add_admin_from_env(
       "COORDINATOR_NAME",
       "COORDINATOR_PASSWORD",
