@@ -56,6 +56,24 @@ test "a late retry of a move, a request or a group undoes no correction" {
   })
 }
 
+fn change_password(key: Str) -> Reply {
+  change = `{"old_password":"okello password","password":"mine alone now"}`
+  with_key("okello", key).put("/me/password", change)
+}
+
+test "a retried change of password doesn't undo a reset, until its key is 90 days old" {
+  with_server(() => {
+    path = "/officers/{scenes.add_officer(log_in("grace"), "okello")}/password"
+    for (pause, key) in [(0s, "p"), (0s, "q"), (day * 90, "p")] {
+      wait(pause)
+      expect change_password(key).status() == 200
+      expect log_in("grace").put(path, `{"password":"okello password"}`).status() == 204
+      retried = change_password(key)
+      expect retried.status() == 409 and retried.text_at("error") == "already_done"
+    }
+  })
+}
+
 data Write { by: Text, method: Text, path: Text, body: Text }
 
 fn Write.send(self, client: TestClient, key: Int) -> Reply {
