@@ -92,7 +92,9 @@ for up to 200 items.
 
 On a poor connection, send each write with an `Idempotency-Key` header of its own. For 90 days, a
 retry with that key gets the first reply and isn't done again, even after a restart or a new
-sign-in. After that it counts as a new write.
+sign-in. After that it counts as a new write. Replies to writes that have a password aren't kept, so
+their retries get 409 `already_done`, or 403 if the `old_password` is no longer right. Signing in
+and out ignore the key. A key that was saved by a build from before this limit still lasts a day.
 
 The limits are 50 MB a recording, 20 GB of audio an officer, 5,000 notes that haven't expired, 50
 languages a group, 200 stops and 100 groups a route, and 5,000 receipts a batch. Past trips,

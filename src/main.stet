@@ -16,16 +16,13 @@ import ./groups
 import ./notes
 import ./receipts
 import ./requests
-import ./state { database }
+import ./state { database, days_to_keep_keys }
 import ./stops
 import ./trips
 import ./villages
 
 const max_audio_per_officer = 20_000_000_000
-
-// An officer may be out of reach for weeks before they can retry a write.
-const days_to_keep_keys = 90
-const max_keys_per_day = 100_000  // for each officer, on average over those days
+const max_keys_per_day = 100_000  // for each officer, on average over the days that keys are kept
 
 fn add_routes(edit router: http.Router<Text>) {
   accounts.add_routes(edit router)

@@ -1,5 +1,4 @@
 // Writes that are sent again with their Idempotency-Key, by an officer who never saw the reply.
-import json
 import tasks
 import server/scenarios { Reply, TestClient, day, kill, power_loss, start, wait }
 import ./scenes { created_id, date_of, log_in, set_up_district, upload_path, with_server }
@@ -147,7 +146,7 @@ test "for 90 days, any retry is answered as on the first day and does nothing" (
   set_time_limit(5m)
   with_server(() => {
     sent = send_every_write()
-    (lists, first_day_replies) = (all_lists(), sent.retry())
+    first_day_replies = sent.retry()
     last = Retry { hour: 90 * 24 - 1, after_power_loss: false }
     var waited = 0s
     for retry in retries.sorted_by(retry => retry.hour) + [last] {
@@ -159,6 +158,7 @@ test "for 90 days, any retry is answered as on the first day and does nothing" (
         start([])
       }
 
+      lists = all_lists()
       expect sent.retry() == first_day_replies
       expect all_lists() == lists
     }

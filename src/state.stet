@@ -143,6 +143,9 @@ pub type State {
   pub visits: store.Table<(Text, Text), Visit> = store.Table(),  // by trip and group
   pub receipts: store.Table<ReceiptKey, Receipt, store.InMemory, ReceiptIndexes> = store.Table(),
   pub requests: store.Table<Text, AdviceRequest, store.InMemory, RequestIndexes> = store.Table(),
+
+  // When each keyed change of password was made, by officer and Idempotency-Key.
+  pub password_changes: store.Table<(Text, Text), Moment> = store.Table(),
 }
 
 pub State is store.Tables
@@ -238,6 +241,9 @@ fn State.has_audio(self, note: Str) -> Bool {
   @notes.read(note, row => row.audio is not none) == true
 }
 
+// An officer may be out of reach for weeks before they can retry a write with its Idempotency-Key.
+pub const days_to_keep_keys = 90
+
 pub const database = saved_state.Database<State>.new()
 
 pub State is saved_state.Stored {
@@ -246,7 +252,8 @@ pub State is saved_state.Stored {
 
   fn rules(before: State, after: State, edit tx: Tx) {
     // A new table won't compile until it's listed here.
-    State { villages, groups, notes, trips, visits, receipts, requests } = after
+    State { villages, groups, notes, trips, visits, receipts, requests, password_changes: _ } =
+      after
 
     villages_stay = villages.all_changes(before.villages, (_, _, now) => now is not none)
     kept_villages_stay = tx.keeps_rule("a village is never removed", villages_stay)
