@@ -1,4 +1,5 @@
-import server/scenarios { anonymous }
+import json
+import server/scenarios { TestClient, anonymous, start }
 import ./scenes { add_officer, coordinator, new_officer, with_server }
 
 with scenarios
@@ -43,5 +44,73 @@ test "an officer changes their password, and a coordinator resets it" {
 
     expect grace.put("/officers/{id}/password", `{"password":"a fresh start"}`).status() == 204
     expect login_status("okello", "a+fresh+start") == 200
+  })
+}
+
+fn start_naming(name: Str) {
+  start(["COORDINATOR_NAME={name}", "COORDINATOR_PASSWORD={name} password"])
+}
+
+fn account_of(client: TestClient, name: Str) -> OfficerView {
+  listed = json.decode<Page<OfficerView>>(client.get("/officers").body).items
+  listed.first_where(officer => officer.name == name) else panic("they have an account")
+}
+
+type Action = disable | enable | reset
+
+fn status_of(client: TestClient, action: Action, id: Str) -> Int {
+  reply = match action {
+    :disable => client.put("/officers/{id}/access", `{"is_enabled":false}`)
+    :enable => client.put("/officers/{id}/access", `{"is_enabled":true}`)
+    :reset => client.put("/officers/{id}/password", `{"password":"a fresh start"}`)
+  }
+
+  reply.status()
+}
+
+test "the coordinator who was named at the start can shut out one who has left" {
+  with_server(() => {
+    grace = coordinator()
+    start_naming("amina")
+    amina = scenes.log_in("amina")
+    (graces_id, aminas_id) = (account_of(amina, "grace").id, account_of(amina, "amina").id)
+    for action in Action.all {
+      expect status_of(grace, action, aminas_id) == 403
+      expect status_of(amina, action, aminas_id) == 403
+    }
+
+    _ = scenes.add_village(grace, "Kasana")
+    expect status_of(amina, :disable, graces_id) == 204
+    expect grace.get("/villages").status() == 401 and login_status("grace", "grace+password") == 403
+
+    for action in [Action.reset, :enable] { expect status_of(amina, action, graces_id) == 204 }
+    expect grace.get("/villages").status() == 401 and login_status("grace", "grace+password") == 401
+    login = anonymous().post("/login", "name=grace&password=a+fresh+start", :form)
+    _ = scenes.add_village(anonymous().with_login(login), "Pabbo")
+  })
+}
+
+test "naming a saved account gives a coordinator the say, and changes nothing else about it" {
+  scenes.with_old_data(() => {
+    ruth = scenes.log_in("ruth")
+    [grace, amina, okello] = ["grace", "amina", "okello"].map(name => {
+      body = json.object().put("password", "{name} password").finish()
+      expect ruth.put("/officers/{account_of(ruth, name).id}/password", body).status() == 204
+      scenes.log_in(name)
+    }) else panic("there are three")
+
+    (graces_id, aminas_id) = (account_of(ruth, "grace").id, account_of(ruth, "amina").id)
+
+    start_naming("okello")
+    for client in [grace, amina, okello] { expect status_of(client, :disable, aminas_id) == 403 }
+    expect okello.post("/villages", `{"name":"Pabbo"}`).status() == 403
+
+    start_naming("GRACE")
+    expect login_status("grace", "GRACE+password") == 401
+    expect status_of(amina, :disable, graces_id) == 403
+    expect status_of(grace, :disable, aminas_id) == 204
+
+    start_naming("amina")
+    expect login_status("amina", "amina+password") == 403
   })
 }

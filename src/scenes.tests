@@ -19,6 +19,22 @@ pub fn with_server(scene: fn()) {
   )
 }
 
+// The data folder as commit 5ca9099 saved it. Grace and amina are coordinators. Okello uploaded a
+// note on ng'ombe, entered a group's requests for "ng’ombe" and "ng'ombe.", and then planned a trip
+// that brings it the note.
+const old_data = embed "old_data/"
+
+// A scene can't check a real password's hash, so this adds a third coordinator, ruth.
+pub fn with_old_data(scene: fn()) {
+  paths = old_data.map(((name, _)) => "data/{name}")
+  scenarios.run(
+    main.main,
+    settings: ["COORDINATOR_NAME=ruth", "COORDINATOR_PASSWORD=ruth password"],
+    files: List.filled_by(paths.size, at => (paths[at][..], old_data[at].1[..])),
+    scene,
+  )
+}
+
 pub fn log_in(name: Str) -> TestClient {
   as_user(name)
     .with_login(anonymous().post("/login", "name={name}&password={name}+password", :form))
