@@ -114,3 +114,35 @@ test "naming a saved account gives a coordinator the say, and changes nothing el
     expect login_status("amina", "amina+password") == 403
   })
 }
+
+type Person = grace | amina | okello
+
+// Grace and amina are coordinators. `named` is who the latest start named, if anyone.
+table may_manage(named: Person?, caller: Person, target: Person) -> Bool {
+  _            | :grace or :amina | :okello => true
+  some(:grace) | :grace           | :amina  => true
+  some(:amina) | :amina           | :grace  => true
+  _            | _                | _       => false
+}
+
+test "whoever is named, each caller can disable, enable and reset just the right accounts" {
+  set_time_limit(5m)
+  named: Person? = each(none, some(Person.grace), some(Person.amina), some(Person.okello))
+  (target, action) = (each(Person.all), each(Action.all))
+  with_server(() => {
+    _ = add_officer(coordinator(), "okello")
+    start_naming("amina")
+    start_naming(named?.name else "")
+    session = scenes.log_in(target.name)
+    id = account_of(session, target.name).id
+    for caller in Person.all.filter(caller => not may_manage(named, caller, target)) {
+      expect status_of(scenes.log_in(caller.name), action, id) == 403
+    }
+
+    expect session.get("/villages").status() == 200
+    for caller in Person.all.filter(caller => may_manage(named, caller, target)) {
+      expect status_of(scenes.log_in(caller.name), action, id) == 204
+      expect session.get("/villages").status() == if action is :enable { 200 } else { 401 }
+    }
+  })
+}
