@@ -29,6 +29,7 @@
 14. Moving a stop never adds a note to my phone, and never changes a receipt.
 15. Only I or a coordinator can move my trip's stops.
 16. A write that I retry with its key within 90 days is never done twice.
+17. Only the coordinator named at the latest start can disable, enable or reset another coordinator.
 
 ## Other rules
 Decided by the owner:
@@ -63,6 +64,8 @@ About moving a stop:
   another officer's trip, an unknown position, a closed trip, too early a date, and a late note.
 
 About the rest:
+- `COORDINATOR_NAME` names an account whatever its case. After a start without it, nobody can
+  disable, enable or reset a coordinator.
 - Village names are unique, whatever their case, so add the district to tell two apart. An extra
   space inside a name makes it another name, and a village can't be renamed.
 - An upload is refused if it's empty, or if its last useful day has passed. The audio isn't decoded.

@@ -44,6 +44,17 @@ api /trips/$trip/close -X POST
 api /groups/$group/receipts
 ```
 
+### Replacing a coordinator
+
+1. Restart the server with the successor's name in `COORDINATOR_NAME`. Use a name that has no
+   account yet, with a password in `COORDINATOR_PASSWORD`, or that of another enabled coordinator.
+2. Sign in as the successor, and find the old coordinator's `id` in `GET /officers`.
+3. Send `{"is_enabled":false}` to `PUT /officers/:id/access`. Their tokens and password stop working.
+
+Only the coordinator named at the latest start can disable, enable or reset another coordinator.
+Anyone else gets 403, as does a coordinator who tries it on themselves. Naming an existing account
+never enables it, resets its password or makes an officer a coordinator.
+
 ## Routes
 
 Every officer may read everything. A coordinator is an officer too, and may withdraw anyone's note,
@@ -55,8 +66,8 @@ settle or close anyone's trip, move its stops, and cancel anyone's request.
 | `POST /logout` | any officer | Ends the session |
 | `PUT /me/password` | any officer | `old_password`, `password` |
 | `POST /officers` | coordinator | `name`, `password` |
-| `PUT /officers/:id/password` | coordinator | `password` |
-| `PUT /officers/:id/access` | coordinator | `is_enabled` |
+| `PUT /officers/:id/password` | coordinator | `password`. Only the named coordinator may reset another coordinator's |
+| `PUT /officers/:id/access` | coordinator | `is_enabled`. Only the named coordinator may set another coordinator's |
 | `POST /villages` | coordinator | `name` |
 | `POST /groups`, `PATCH /groups/:id` | coordinator | `name`, `village`, `languages`, and `is_active`, which if false leaves the group out of new trips |
 | `POST /notes` | any officer | The body is the audio. The query has `language`, `topic`, `useful_from`, `useful_until`, and optionally `recorded_by`, a group that then isn't sent its own note. A recording that's already here gets 409, with its `id` |

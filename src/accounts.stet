@@ -86,7 +86,7 @@ data NewPassword is Json { password: Text }
 fn reset_password(caller: Coordinator, request: Request, id: Str, new: NewPassword) -> Response {
   hash = members.hash_password(new.password, database)
   database.write(request, caller, (_, tx) => {
-    members.set_password(edit tx, id, hash, members.as_staff(caller), database)
+    members.set_password(edit tx, id, hash, access.permission_over(id, caller), database)
     http.empty(204)
   })
 }
@@ -96,10 +96,11 @@ data Access is Json { is_enabled: Bool }
 // An account is disabled and never removed, so that its trips and receipts still have an officer.
 fn set_access(caller: Coordinator, request: Request, id: Str, wanted: Access) -> Response {
   database.write(request, caller, (_, tx) => {
+    permission = access.permission_over(id, caller)
     if wanted.is_enabled {
-      members.enable(edit tx, id, members.as_staff(caller), database)
+      members.enable(edit tx, id, permission, database)
     } else {
-      members.disable(edit tx, id, members.as_staff(caller), database)
+      members.disable(edit tx, id, permission, database)
     }
 
     http.empty(204)

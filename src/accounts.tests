@@ -1,4 +1,5 @@
 import json
+import tasks
 import server/scenarios { TestClient, anonymous, start }
 import ./scenes { add_officer, coordinator, new_officer, with_server }
 
@@ -112,6 +113,22 @@ test "naming a saved account gives a coordinator the say, and changes nothing el
 
     start_naming("amina")
     expect login_status("amina", "amina+password") == 403
+  })
+}
+
+test "a coordinator's write that races their disabling is done first, or not at all" {
+  with_server(() => {
+    grace = coordinator()
+    okello = add_officer(grace, "okello")
+    start_naming("amina@example.com")
+    amina = scenes.log_in("amina@example.com")
+    calls = [(amina, account_of(amina, "grace").id), (grace, okello)]
+    statuses = simulate(only: [], () => {
+      tasks.map_index(2, i => status_of(calls[i].0, :disable, calls[i].1))
+    })
+
+    expect statuses == [204, if account_of(amina, "okello").is_enabled { 401 } else { 204 }]
+    expect status_of(grace, :enable, okello) == 401
   })
 }
 
