@@ -62,6 +62,20 @@ test "notes are found by language and by topic" {
   })
 }
 
+test "a search overlooks stray spaces and a final full stop, and guesses no further" {
+  with_server(() => {
+    grace = coordinator()
+    note = created_id(grace.call_with_bytes("POST", upload_path(topic: "wax moth"), "buzz"))
+    for topic in ["wax  moth", "wax\u{a0}moth", "wax\u{200b} moth", "Wax moth . "] {
+      expect scenes.notes_on(grace, topic) == [note]
+    }
+
+    for topic in ["waxmoth", "wax moths", "wax. moth", "."] {
+      expect scenes.notes_on(grace, topic).is_empty()
+    }
+  })
+}
+
 test "only its uploader or a coordinator withdraws a note, and its audio can then be used again" {
   with_server(() => {
     grace = coordinator()

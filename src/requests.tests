@@ -400,6 +400,50 @@ test "groups that ask the same share a note, but each needs its own receipt" {
   })
 }
 
+test "a note answers a request whose topic only looks the same" {
+  with_server(() => {
+    world = lone_served_group()
+    okello = world.okello
+    (cattle, _) = (note_on(world, "ng'ombe", 10), scenes.add_note(okello, "buzz"))
+    id = asks(world, "Ng’ombe.")
+    expect okello.get("/requests/{id}").text_at("topic") == "Ng’ombe."
+    expect not needs_recording(world, id)
+    expect conflict(scenes.ask(okello, world.group, "ng'ombe")) == "duplicate"
+
+    trip = world.plan(okello, 10)
+    expect loaded(okello, trip) == [cattle]
+    expect listed_requests(okello, trip, world.group)
+      == [ListedRequest { id, topic: "Ng’ombe.", notes: [cattle] }]
+    deliver(world, trip, cattle)
+    expect status(world, id) == "answered"
+  })
+}
+
+test "saved requests that now match both stay, and only a new trip has a note for them" {
+  scenes.with_old_data(() => {
+    ruth = scenes.log_in("ruth")
+    ids = ["villages", "groups", "notes", "trips"].map(list => {
+      ruth.get("/{list}").text_at("items.0.id")
+    })
+
+    world = District { grace: ruth, okello: ruth, kasana: ids[0], group: ids[1] }
+    (note, planned, asked) = (ids[2], ids[3], found(world, "status=waiting"))
+    expect asked.size == 2
+    expect listed_requests(ruth, planned, world.group).map(listed => listed.notes.size) == [0, 0]
+    expect conflict(scenes.ask(ruth, world.group, "ng'ombe")) == "duplicate"
+    expect ruth.delete("/requests/{asks(world, "wax")}").status() == 204
+    close_trip(ruth, planned)
+
+    next = world.plan(ruth)
+    expect listed_requests(ruth, next, world.group) == [
+      ListedRequest { id: asked[0], topic: "ng’ombe", notes: [note] },
+      ListedRequest { id: asked[1], topic: "ng'ombe.", notes: [note] },
+    ]
+    deliver(world, next, note)
+    expect found(world, "status=answered") == asked
+  })
+}
+
 // A slow model of one group's requests, which works out each status from the whole history. A step
 // names a trip or a request by how many came after it.
 type Topic = pests | wax | hives | queens

@@ -85,6 +85,12 @@ pub fn add_note(
   created_id(client.call_with_bytes("POST", upload_path(language, until), audio))
 }
 
+// The notes that a search finds, oldest first.
+pub fn notes_on(client: TestClient, topic: Str) -> List<Text> {
+  page = json.parse(client.get("/notes?topic={topic.percent_encode()}").body)
+  page.at("items").items().map(note => note.at("id").decode<Text>()).reversed()
+}
+
 // Each stop is a village's id and a date.
 pub fn plan_trip(client: TestClient, stops: [(Text, Text)], free_bytes: Int = 1000) -> Reply {
   route = stops.map(((village, date)) => SentStop { village, date })
