@@ -23,13 +23,15 @@
 10. Only a receipt answers a request, and it then stays answered. Without one, it waits again once
     the trips carrying its answer close, unless it was cancelled. Only trips that were planned after
     it was entered count toward it.
-11. A group has at most three requests waiting or on the way, each on a different topic.
+11. A group has at most three requests waiting or on the way, and a new one's topic matches none of
+    theirs.
 12. Only I or a coordinator can cancel a request that I entered.
 13. A visit's date is always that of its trip's earliest stop in its village.
 14. Moving a stop never adds a note to my phone, and never changes a receipt.
 15. Only I or a coordinator can move my trip's stops.
 16. A write that I retry with its key within 90 days is never done twice.
 17. Only the coordinator named at the latest start can disable, enable or reset another coordinator.
+18. The search, requests and new trips all agree on which topics match.
 
 ## Other rules
 Decided by the owner:
@@ -48,6 +50,7 @@ Decided by the owner:
 
 About requests:
 - A request shows its topic as it was typed.
+- Topics that have only full stops, spaces and zero-width spaces all match each other.
 - A trip that's planned while a request is on the way doesn't list it, but still counts toward it if
   it happens to bring the group a note on the topic.
 - A receipt answers a request even if its note has since expired or been withdrawn. A note that

@@ -90,12 +90,24 @@ settle or close anyone's trip, move its stops, and cancel anyone's request.
 | `/healthz` | That the server is up. It needs no token |
 
 A request's `status` is the first of these that applies. Only trips that were planned after it was
-entered count, and topics match as in the search for notes, whatever their case.
+entered count.
 - `cancelled`.
 - `answered`: a trip has a receipt for its group and a note on its topic.
 - `on_the_way`: an open trip has assigned its group such a note, which isn't withdrawn.
 - `waiting`. It then also has `needs_recording`, if its group is active and a visit today could
   bring it no note on the topic.
+
+Topics are shown as they were typed. In the search, in requests and in new trips, two match if they
+differ only in:
+- Case, or whether an accented letter is typed as one character or two.
+- Zero-width spaces (U+200B).
+- The apostrophe, among `'`, `‘` (U+2018), `’` (U+2019) and `ʼ` (U+02BC).
+- The length or kind of a run of whitespace, including no-break spaces.
+- Spaces at the start, or spaces and full stops at the end.
+
+So `Wax  moth.` matches `wax moth`, but `waxmoth`, `wax moths` and `wax. moth` don't. A trip that was
+planned before this rule keeps the notes that it had for each request, and a group's requests from
+then all stay, even if they now match each other.
 
 Languages are three-letter ISO 639-3 codes, such as `lug`, `ach` and `teo`, and dates are days in
 Uganda. A list returns `items` and `next`. Pass `next` as `from` for the following page, and `limit`

@@ -2,7 +2,6 @@
 import error
 import format
 import json { Json }
-import unicode
 import server/attachments { File }
 import server/http { Request, Response }
 import server/rules
@@ -13,6 +12,7 @@ import ./calendar
 import ./packing { Language, NoteSize, max_note_bytes }
 import ./paging { Page, PageSize }
 import ./state { database, Label, Note, State }
+import ./topics
 
 // Planning a trip looks at every current note while other writers wait, so their number is limited.
 const max_current_notes = 5_000
@@ -122,12 +122,12 @@ data Search is http.Query {
 }
 
 fn list(_: Officer, request: Request, search: Search) -> Page<NoteView> {
-  topic = search.topic.map(text => unicode.name_key(text))
+  topic = search.topic.map(text => topics.key(text))
   database.read(request, state => {
     paging.reply(
       state.notes.all().reversed().page<NoteView>(search.from, search.limit, (id, note) => {
         if search.language is some(language) and note.label.language != language { return none }
-        if topic is some(key) and unicode.name_key(note.label.topic) != key { return none }
+        if topic is some(key) and topics.key(note.label.topic) != key { return none }
         view(id, note)
       })
     )

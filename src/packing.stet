@@ -15,7 +15,7 @@ pub type Language = Text
     "must be an ISO 639-3 code, such as lug"
 
 // A note that could be carried. `recorded_by` is the id of the group that made it, if that's known.
-// Topics are matched exactly here, so each is its `unicode.name_key`.
+// Topics are matched exactly here, so each is its `topics.key`.
 pub data Candidate {
   id: Text,
   bytes: NoteSize,

@@ -1,12 +1,12 @@
 // Plans a trip: gathers the facts from the store, packs a load, and saves who is to get what.
 import error
 import time { Date }
-import unicode
 import server/saved_state { Tx }
 import ./calendar
 import ./packing { Candidate, Load, OpenRequest, Recipient }
 import ./promises { has_received, is_assigned, is_covered, is_eligible, is_open }
 import ./state { Answer, Route, State, Stop, Trip, Visit }
+import ./topics
 
 part proofs/planning
 
@@ -164,7 +164,7 @@ pub fn candidates(state: State, today: Date) -> List<Candidate> {
     id,
     bytes: note.bytes,
     language: note.label.language,
-    topic: unicode.name_key(note.label.topic),
+    topic: topics.key(note.label.topic),
     useful_until: note.label.useful_until,
     recorded_by: note.label.recorded_by,
   })
@@ -238,7 +238,7 @@ fn open_requests(state: State, group: Str) -> List<OpenRequest> {
 
   state.requests.all_with_key(it => it.open_for, group).to_list().map(((id, asked)) => OpenRequest {
     id,
-    topic: unicode.name_key(asked.topic),
+    topic: topics.key(asked.topic),
     is_waiting: state.status_of(id, asked) is :waiting,
   })
 }

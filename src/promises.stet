@@ -1,8 +1,8 @@
 // What the service promises about its plans, in terms of the saved rows. Only proofs use this. It
 // calls none of the planner's code and reads no index, so that a slip there can't also be here.
 import time { Date }
-import unicode
 import ./state { ReceiptKey, State, Stop, Trip, Visit }
+import ./topics
 
 pub spec fn is_assigned(state: State, trip: Text, group: Text, note: Text) -> Bool {
   state.visits.row((trip, group)) is some(visit) and visit.notes.has(note)
@@ -226,7 +226,7 @@ pub spec fn answers_by_receipts(before: State, after: State) -> Bool {
 
 // This says `returns`, since a rule in `State.rules` can't assume that a library's call does.
 pub spec fn has_key(topic: Text, key: Text) -> Bool {
-  unicode.name_key(topic) returns _ and unicode.name_key(topic) == key
+  topics.key(topic) returns _ and topics.key(topic) == key
 }
 
 pub spec fn is_about(state: State, note: Text, topic: Text) -> Bool {

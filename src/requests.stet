@@ -2,7 +2,6 @@
 import error
 import json { Json }
 import time { Date }
-import unicode
 import server/http { Request, Response }
 import server/saved_state { Tx }
 import server/verbs { Verbs }
@@ -13,6 +12,7 @@ import ./paging { Page, PageSize }
 import ./planning
 import ./promises
 import ./state { database, AdviceRequest, Name, State, Status }
+import ./topics
 
 const max_open_requests = 3  // for each group
 
@@ -59,7 +59,7 @@ fn lacks_note(state: State, asked: AdviceRequest, today: Date, notes: [Candidate
     result == promises.lacks_note(state, asked.group, asked.topic, today)
   }
 
-  (group, topic) = (asked.group, unicode.name_key(asked.topic))
+  (group, topic) = (asked.group, topics.key(asked.topic))
   profile = state.groups.get(group)?.profile else panic("a group is never removed")
   if not profile.is_active { return false }
 
@@ -112,7 +112,7 @@ fn enter_request(edit state: State, edit tx: Tx, group: Text, topic: Name) -> Te
   if not state.groups.has(group) { fail error.not_found() }
   id = tx.new_id()
   asked = AdviceRequest { group, topic, entered_by: tx.user_id, entered_at: tx.now }
-  if state.requests.has_conflict(id, asked) {
+  if state.count_open_requests(group, topic) > 0 {
     fail error.conflict("the group has already asked about that topic", code: "duplicate")
   }
 

@@ -8,6 +8,7 @@ import server/store
 import ./access
 import ./packing { Language, Load, NoteSize }
 import ./promises
+import ./topics
 
 pub type Name = Text
   where it.size <= 200 and not unicode.trim(it).is_empty(),
@@ -131,7 +132,9 @@ pub RequestIndexes is store.Indexes<Text, AdviceRequest> {
   fn add_keys(edit self, _id: Text, asked: AdviceRequest) {
     if asked.outcome is not none { return }
     @open_for.add(asked.group)
-    @open_topic.add_unique((asked.group, unicode.name_key(asked.topic)))
+
+    // This can't be unique, since requests that were saved under a narrower rule may now match.
+    @open_topic.add((asked.group, topics.key(asked.topic)))
   }
 }
 
@@ -225,6 +228,10 @@ pub fn State.status_of(self, id: Str, asked: AdviceRequest) -> Status {
       :waiting
     }
   }
+}
+
+pub fn State.count_open_requests(self, group: Str, topic: Str) -> Int {
+  @requests.count_by(it => it.open_topic, (group, topics.key(topic)))
 }
 
 pub fn State.open_trips(self) -> List<Text> { @trips.all_by(it => it.open_for).keys() }
@@ -363,6 +370,15 @@ pub State is saved_state.Stored {
       requests_start_open,
     )
     proved require kept_requests_start_open
+
+    topics_are_new = requests.all_changes(before.requests, (_, was, now) => {
+      asked = now else return true
+      was is not none or after.count_open_requests(asked.group, asked.topic) <= 1
+    })
+
+    kept_topics_are_new =
+      tx.keeps_rule("a new request's topic matches none that its group has open", topics_are_new)
+    proved require kept_topics_are_new
 
     requests_only_end = requests.all_changes(before.requests, (_, was, now) => {
       asked = was else return true

@@ -161,6 +161,10 @@ test "a new request is open, is for a listed group, and is its officer's" {
   expect not may_put_request("okello", "s", AdviceRequest { ..pests, outcome: :answered })
 }
 
+test "a new request can't repeat the topic of one that's open" {
+  expect not may_put_request("okello", "s", AdviceRequest { ..wax, topic: each("wax", "Wax.") })
+}
+
 test "a group can't have a fourth open request" {
   for count in 2..=3 {
     expect (count == 2) == is_allowed("okello", state => {

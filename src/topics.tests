@@ -2,6 +2,15 @@ import unicode
 import server/scenarios
 import ./scenes { created_id }
 
+test key {
+  " Ng’ombe\u{a0} WA . " => "ng'ombe wa"
+  "\u{149}"              => "'n"  // Folding its case gives U+02BC.
+  "wax\u{200b}moth"      => "waxmoth"
+  "wax\u{200c}\u{feff}…" => "wax\u{200c}\u{feff}…"
+  ". .\u{200b}"          => ""
+  ""                     => ""
+}
+
 // No two of these match, however they're typed.
 const distinct: List<Text> = [
   "ng'ombe wa café",
