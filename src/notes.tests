@@ -1,5 +1,5 @@
 import tasks
-import server/scenarios { power_loss, start }
+import server/scenarios { Reply, TestClient, power_loss, start }
 import ./scenes { add_note, coordinator, created_id, new_officer, upload_path, with_server }
 
 with scenarios
@@ -16,6 +16,34 @@ test "a note's audio survives a power loss, byte for byte" {
     reply = grace.get("/notes/{id}/audio")
     expect reply.bytes() == audio and reply.header("content-type") == "audio/amr"
     expect grace.get("/notes/{id}").int_at("bytes") == 4
+  })
+}
+
+fn file_name(download: Reply) -> Text {
+  download.header("content-disposition").split('"').get(1) else panic("the name is in quotes")
+}
+
+// Uploads a note whose audio is the text of its media type.
+fn add_note_as(client: TestClient, media_type: Str) -> Text {
+  add_note(client.with_header("content-type", media_type), media_type)
+}
+
+test "a download's name tells a phone how to play it" {
+  with_server(() => {
+    grace = coordinator()
+    cases = [
+      ("audio/amr", ".amr", "audio/amr"),
+      ("audio/ogg; codecs=opus", ".ogg", "audio/ogg"),
+      ("video/3gpp", ".3gp", "video/3gpp"),
+      ("audio/odd", "", "audio/odd"),
+      ("text/html", "", "application/octet-stream"),
+    ]
+    for (sent, ending, shown) in cases {
+      id = add_note_as(grace, sent)
+      reply = grace.get("/notes/{id}/audio")
+      expect file_name(reply) == "{id}{ending}"
+      expect reply.body == sent and reply.header("content-type") == shown
+    }
   })
 }
 
