@@ -47,6 +47,40 @@ test "a download's name tells a phone how to play it" {
   })
 }
 
+test "just the listed media types get an extension, however the upload spelled them" {
+  with_server(() => {
+    grace = coordinator()
+    listed = [
+      (".amr", "audio/amr"),
+      (".aac", "audio/aac"),
+      (".ogg", "audio/ogg"),
+      (".opus", "audio/opus"),
+      (".mp3", "audio/mpeg"),
+      (".m4a", "audio/mp4 audio/x-m4a"),
+      (".wav", "audio/wav audio/x-wav"),
+      (".3gp", "audio/3gpp video/3gpp"),
+      (".mp4", "video/mp4"),
+      ("", "audio/amr-wb audio/3gpp2 audio/mp3 audio/exe video/ogg video/mpeg application/ogg"),
+    ]
+    for (ending, media_types) in listed {
+      for plain in media_types.words() {
+        for sent in ["{plain}", plain.upper_ascii(), "{plain} ; rate=8000"] {
+          id = add_note_as(grace, sent)
+          expect file_name(grace.get("/notes/{id}/audio")) == "{id}{ending}"
+        }
+      }
+    }
+  })
+}
+
+test "a note that an earlier build saved gets its extension too" {
+  scenes.with_old_data(() => {
+    ruth = scenes.log_in("ruth")
+    id = ruth.get("/notes").text_at("items.0.id")
+    expect file_name(ruth.get("/notes/{id}/audio")) == "{id}.amr"
+  })
+}
+
 test "an upload needs audio and a sound label" {
   with_server(() => {
     grace = coordinator()
