@@ -109,6 +109,11 @@ So `Wax  moth.` matches `wax moth`, but `waxmoth`, `wax moths` and `wax. moth` d
 planned before this rule keeps the notes that it had for each request, and a group's requests from
 then all stay, even if they now match each other.
 
+A download is named by its note's id and an extension: `.amr`, `.aac`, `.ogg` or `.opus` for the
+`audio/` type of that name, `.mp3` for `audio/mpeg`, `.m4a` for `audio/mp4` and `audio/x-m4a`, `.wav`
+for `audio/wav` and `audio/x-wav`, `.3gp` for `audio/3gpp` and `video/3gpp`, and `.mp4` for
+`video/mp4`. Any other type has the bare id.
+
 Languages are three-letter ISO 639-3 codes, such as `lug`, `ach` and `teo`, and dates are days in
 Uganda. A list returns `items` and `next`. Pass `next` as `from` for the following page, and `limit`
 for up to 200 items.

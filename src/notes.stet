@@ -142,7 +142,21 @@ fn download(_: Officer, edit out: http.Stream, request: Request, id: Str) {
   note = database.read(request, state => error.found(state.notes.get(id)))
   audio = note.audio else fail error.new(410, "the note was withdrawn", code: "withdrawn")
   media_type = usable_media_type(note.media_type)
-  attachments.send(request, database.upload_folder(), audio, media_type, id, edit out)
+  name = "{id}{extension(media_type)}"
+  attachments.send(request, database.upload_folder(), audio, media_type, name, edit out)
+}
+
+table extension(media_type: Str) -> Str {
+  "audio/amr"                  => ".amr"
+  "audio/aac"                  => ".aac"
+  "audio/ogg"                  => ".ogg"
+  "audio/opus"                 => ".opus"
+  "audio/mpeg"                 => ".mp3"
+  "audio/mp4" or "audio/x-m4a" => ".m4a"
+  "audio/wav" or "audio/x-wav" => ".wav"
+  "audio/3gpp" or "video/3gpp" => ".3gp"
+  "video/mp4"                  => ".mp4"
+  else                         => ""
 }
 
 // This deletes the audio. The row stays, since trips and receipts refer to it.
