@@ -217,6 +217,44 @@ test "a stop can move past a note's last day while another gets there in time fo
   })
 }
 
+// The note and the last useful day that a refused move names.
+fn late_note(reply: Reply) -> (Text, Text) {
+  expect refusal(reply) == (409, "note_too_late")
+  (reply.text_at("note"), reply.text_at("latest_date"))
+}
+
+test "a refused move names the pending note that expires first, and its last useful day" {
+  with_server(() => {
+    world = scenes.set_up_district()
+    okello = world.okello
+    k = add_note(okello, "k", until: date_of(6))
+    (m, n) = (add_note(okello, "m", until: date_of(3)), add_note(okello, "n", until: date_of(3)))
+    trip = world.plan(okello)
+    expect late_note(scenes.move_stop(okello, trip, 0, date_of(8))) == (m, date_of(3))
+    expect okello.delete("/notes/{m}").status() == 204
+    for (note, last_day) in [(m, 3), (n, 3), (k, 6)] {
+      expect late_note(scenes.move_stop(okello, trip, 0, date_of(8))) == (note, date_of(last_day))
+      if note != k {
+        expect scenes.send_receipts(okello, trip, world.group, [note]).status() == 204
+      }
+    }
+
+    expect okello.get("/trips/{trip}").text_at("route.0.date") == date_of(1)
+    expect scenes.move_stop(okello, trip, 0, date_of(6)).status() == 200
+  })
+}
+
+test "a note that another trip has since delivered still holds a visit back" {
+  with_server(() => {
+    var tour = usual_tour()
+    (okello, earlier) = (copy tour.world.okello, copy tour.trip)
+    close_trip(okello, earlier)
+    tour.plan([(tour.x, 1)])
+    expect scenes.send_receipts(okello, earlier, tour.a, [tour.m, tour.n]).status() == 204
+    expect late_note(tour.move(0, to: 91)) == (tour.m, date_of(90))
+  })
+}
+
 test "two stops in one village that move at once both count" {
   with_server(() => {
     var tour = unplanned_tour()
