@@ -371,3 +371,43 @@ test "after any moves and receipts, the dates and notes are as a slow model says
     }
   })
 }
+
+// Sizes vary so that notes aren't loaded in the order of their age. Of groups A, B and C, only C
+// understands Acholi.
+data DrawnNote { last_day: Place, size: Place, is_acholi: Bool, has_receipt: [Bool; 3] }
+type DrawnNotes = List<DrawnNote> where 2 <= it.size <= 8
+
+test "whatever is pending, a refusal names the first note to expire and the last day that works" (
+  drawn: DrawnNotes,
+) {
+  set_time_limit(5m)
+  with_server(() => {
+    var tour = unplanned_tour([0, 0])
+    groups = [tour.a, tour.b, add_group(tour.world.grace, tour.x, ["lug", "ach"])]
+    notes = List.filled_by(drawn.size, at => {
+      (note, audio) = (drawn[at], "{at}".repeat(1 + drawn[at].size))
+      language = if note.is_acholi { "ach" } else { "lug" }
+      add_note(tour.world.okello, audio, language, date_of(1 + note.last_day))
+    })
+
+    tour.plan([(tour.x, 1), (tour.y, 1)])
+    var first: (Text, Int)? = none
+    for at, note in drawn {
+      for group in (if note.is_acholi { 2 } else { 0 })..3 {
+        if note.has_receipt[group] {
+          tour.deliver(groups[group], [notes[at]])
+        } else if groups[group] != tour.b and 1 + note.last_day < (first?.1 else 9) {
+          first = (notes[at], 1 + note.last_day)
+        }
+      }
+    }
+
+    if first is some((note, last_day)) {
+      for to in [9, last_day + 1] {
+        expect late_note(tour.move(0, to)) == (note, date_of(last_day))
+      }
+    }
+
+    expect tour.move(0, to: first?.1 else 9).status() == 200
+  })
+}
