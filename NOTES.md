@@ -1,11 +1,5 @@
 # Notes
 
-## Open questions
-- What should happen when a stop is moved past the last useful day of a note that's still pending
-  there? The ticket allows any later date, but rule 3 forbids that assignment. For now the move is
-  refused, so the officer can't record that day. The other way is to take the note off the visit,
-  but moving the stop back couldn't restore it, and a batch with its receipt would be refused.
-
 ## Rules that must always hold
 1. My load never takes more than the free space that I declared.
 2. I carry a note once, however many villages it's for.
@@ -61,8 +55,8 @@ About requests:
 
 About moving a stop:
 - By rule 3, a move is refused if it would put a visit after the last useful day of a note that the
-  manifest shows as pending there. That includes a withdrawn note, which is still on the phone. A
-  note that this trip has delivered to that group doesn't hold the visit back.
+  manifest shows as pending there. That includes a note that was withdrawn, or that another trip has
+  since delivered. A note that this trip has delivered to that group doesn't hold the visit back.
 - If a move has several faults, the first of these is reported: a malformed body, an unknown trip,
   another officer's trip, an unknown position, a closed trip, too early a date, and a late note.
 

@@ -73,7 +73,7 @@ settle or close anyone's trip, move its stops, and cancel anyone's request.
 | `POST /notes` | any officer | The body is the audio. The query has `language`, `topic`, `useful_from`, `useful_until`, and optionally `recorded_by`, a group that then isn't sent its own note. A recording that's already here gets 409, with its `id` |
 | `DELETE /notes/:id` | its uploader | Withdraws the note, and deletes its audio |
 | `POST /trips` | any officer | `free_bytes`, and a `route` of `village` and `date`. An officer has one open trip at a time |
-| `PATCH /trips/:id/stops/:position` | its officer | `date`, no earlier than the day the trip was planned. Positions count from 0 in the `route`. The visits in that village take its earliest stop's date, and keep their notes. A closed trip gets 409 `trip_closed`, and a move that would put a visit after a pending note's last useful day gets 409 `note_too_late` |
+| `PATCH /trips/:id/stops/:position` | its officer | `date`, no earlier than the day the trip was planned. Positions count from 0 in the `route`. The visits in that village take its earliest stop's date, and keep their notes. A closed trip gets 409 `trip_closed`, and a move that would put a visit after a pending note's last useful day gets 409 `note_too_late`. That reply's `note` is the first to expire of those pending in that village, the older on a tie, and `latest_date` is its last useful day |
 | `POST /trips/:id/receipts` | its officer | `receipts` of `group` and `note`. They can be sent again, or after the trip has closed |
 | `POST /trips/:id/close` | its officer | Frees the notes that have no receipt |
 | `POST /groups/:id/requests` | any officer | `topic`. A group may have three requests waiting or on the way. Repeating one's topic gets 409 `duplicate`, and a fourth gets 409 `too_many_requests` |

@@ -20,9 +20,20 @@ pub fn add_routes(edit router: http.Router<Text>) {
 
 data Move is Json { date: Date }
 
+// An error's usual fields, and the pending note that expires first, with its last useful day.
+data TooLate is Json {
+  error: Text = "note_too_late",
+  message: Text = "a pending note would reach that village after its last useful day",
+  note: Text,
+  latest_date: Date,
+}
+
 fn move(caller: Officer, request: Request, id: Str, position: Int, wanted: Move) -> Response {
   database.write(request, caller, (state, tx) => {
-    move_stop(edit state, tx, id, position, wanted.date)
+    move_stop(edit state, tx, id, position, wanted.date) catch TooLate(late) {
+      return http.json(409, json.encode(late))
+    }
+
     http.json_of(200, trips.find_view(state, id))
   })
 }
@@ -75,12 +86,8 @@ fn move_stop(edit state: State, tx: Tx, id: Text, position: Int, date: Date) {
   }
 
   visits = visits_in(state, id, village)
-  expired = trip.load.notes.keys().filter(note => expires_before(state, note, arrival))
-  if visits.any(key => has_pending(state, key, expired)) {
-    fail error.conflict(
-      "a pending note would reach that village after its last useful day",
-      code: "note_too_late",
-    )
+  if first_late(state, visits, trip.load.notes.keys(), arrival) is some((latest_date, note)) {
+    fail TooLate { note, latest_date }
   }
 
   prove every group: Text, note: Text {
@@ -121,16 +128,24 @@ fn visits_in(state: State, trip: Str, village: Str) -> List<(Text, Text)> {
   keys.filter(key => state.visits.read(key, visit => visit.village == village) == true)
 }
 
-fn expires_before(state: State, note: Str, date: Date) -> Bool {
-  state.notes.read(note, row => row.label.useful_until < date) else panic("a note is never removed")
+// A note's last useful day and its id, so that of two with the same day, the older sorts first.
+type Expiry = (Date, Text)
+
+// Of the notes that one of these visits has yet to deliver, the first to expire before that date.
+fn first_late(state: State, visits: [(Text, Text)], notes: [Text], date: Date) -> Expiry? {
+  expiries: List<Expiry> = notes.map(note => (last_useful_day(state, note), note))
+  expired = expiries.filter(expiry => expiry.0 < date).sorted()
+  expired[try visits.filter_map(key => find_pending(state, key, expired)).min()]
 }
 
-// Whether the visit has yet to deliver one of these notes.
-fn has_pending(state: State, key: (Text, Text), notes: [Text]) -> Bool {
-  claim result == any note in notes { promises.is_undelivered(state, key.0, key.1, note) }
+fn last_useful_day(state: State, note: Str) -> Date {
+  state.notes.read(note, row => row.label.useful_until) else panic("a note is never removed")
+}
 
+// The position of the first of these notes that the visit has yet to deliver.
+fn find_pending(state: State, key: (Text, Text), notes: [Expiry]) -> Int? {
   (trip, group) = key
-  state.visits.read(key, visit => notes.any(note => {
+  try state.visits.read(key, visit => notes.find_where(((_, note)) => {
     visit.notes.has(note) and not state.receipts.has((group, note, trip))
-  })) == true
+  }))
 }
