@@ -1,6 +1,8 @@
 // Officers' accounts. Nobody signs up by themselves: a coordinator adds them.
+import codec
 import error
 import json { Json }
+import sha256
 import server/account { Password }
 import server/http { Anyone, NoLimit, Request, Response }
 import server/members { Member }
@@ -42,7 +44,7 @@ fn log_out(caller: Officer, request: Request) -> Response {
 data PasswordChange is Json { old_password: Password, password: Password }
 
 fn change_password(caller: Officer, request: Request, change: PasswordChange) -> Response {
-  key: Text? = request.header("idempotency-key")
+  key: Text = request.header("idempotency-key") else ""
   members.new_password(
     request,
     caller,
@@ -50,7 +52,7 @@ fn change_password(caller: Officer, request: Request, change: PasswordChange) ->
     change.password,
     database,
     (Draft { state, tx }, member) => {
-      if key is some(sent) { use_key(edit state, tx, sent) }
+      if not key.is_empty() { use_key(edit state, tx, key) }
       http.json_of(200, view(member))
     },
   )
@@ -59,12 +61,13 @@ fn change_password(caller: Officer, request: Request, change: PasswordChange) ->
 // `members.new_password` ignores an Idempotency-Key, so a retry would undo a coordinator's reset to
 // the old password. This refuses it as the store does on the other routes that take a password.
 fn use_key(edit state: State, tx: Tx, key: Str) {
-  if state.password_changes.get((tx.user_id, key)) is some(changed_at)
+  digest = codec.hex(sha256.sha256(key))  // A header may be longer than a table's key.
+  if state.password_changes.get((tx.user_id, digest)) is some(changed_at)
       and tx.now - changed_at < 24h * days_to_keep_keys {
     fail error.conflict("this key was already used", code: "already_done")
   }
 
-  state.password_changes.put((tx.user_id, key), tx.now)
+  state.password_changes.put((tx.user_id, digest), tx.now)
 }
 
 data NewOfficer is Json { name: Text, password: Text }

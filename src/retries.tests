@@ -63,12 +63,22 @@ fn change_password(key: Str) -> Reply {
 test "a retried change of password doesn't undo a reset, until its key is 90 days old" {
   with_server(() => {
     path = "/officers/{scenes.add_officer(log_in("grace"), "okello")}/password"
-    for (pause, key) in [(0s, "p"), (0s, "q"), (day * 90, "p")] {
+    long_key = "q".repeat(9_000)
+    for (pause, key) in [(0s, "p"), (0s, long_key[..]), (day * 90, "p")] {
       wait(pause)
       expect change_password(key).status() == 200
       expect log_in("grace").put(path, `{"password":"okello password"}`).status() == 204
       retried = change_password(key)
       expect retried.status() == 409 and retried.text_at("error") == "already_done"
+    }
+  })
+}
+
+test "an empty key doesn't hold up a second change of password" {
+  with_server(() => {
+    same = `{"old_password":"grace password","password":"grace password"}`
+    for _ in 0..2 {
+      expect with_key("grace", "").put("/me/password", same).status() == 200
     }
   })
 }

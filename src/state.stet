@@ -147,7 +147,7 @@ pub type State {
   pub receipts: store.Table<ReceiptKey, Receipt, store.InMemory, ReceiptIndexes> = store.Table(),
   pub requests: store.Table<Text, AdviceRequest, store.InMemory, RequestIndexes> = store.Table(),
 
-  // When each keyed change of password was made, by officer and Idempotency-Key.
+  // When each keyed change of password was made, by officer and the hash of its Idempotency-Key.
   pub password_changes: store.Table<(Text, Text), Moment> = store.Table(),
 }
 
