@@ -68,6 +68,24 @@ pub spec fn may_move(state: State, id: Text, position: Int, date: Date) -> Bool 
     }
 }
 
+spec fn is_pending_in(state: State, trip: Text, village: Text, note: Text) -> Bool {
+  any group: Text {
+    state.visits.row((trip, group))?.village == village and is_undelivered(state, trip, group, note)
+  }
+}
+
+// The note is pending there and is useful until that day. No other that's pending there expires
+// sooner, or on that day and has a lower id, as an older note does.
+pub spec fn expires_first(state: State, trip: Text, village: Text, note: Text, day: Date) -> Bool {
+  is_pending_in(state, trip, village, note)
+    and state.notes.row(note)?.label.useful_until == day
+    and every other: Text {
+      if is_pending_in(state, trip, village, other) and state.notes.row(other) is some(row) {
+        day < row.label.useful_until or (day == row.label.useful_until and note <= other)
+      }
+    }
+}
+
 pub spec fn added_trip(before: State, after: State, trip: Text) -> Trip? {
   if before.trips.row(trip) is none { after.trips.row(trip) } else { none }
 }

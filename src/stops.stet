@@ -55,6 +55,12 @@ fn move_stop(edit state: State, tx: Tx, id: Text, position: Int, date: Date) {
       }
   }
 
+  claim if promises.is_valid(old state) and fails TooLate(late) {
+    (old state).trips.row(id) is some(was)
+      and was.route.get(position) is some(stop)
+      and promises.expires_first(old state, id, stop.village, late.note, late.latest_date)
+  }
+
   claim if promises.visits_follow_stops(old state) { promises.visits_follow_stops(state) }
   claim if promises.is_valid(old state) and promises.nothing_is_late(old state) {
     promises.nothing_is_late(state)
@@ -133,6 +139,21 @@ type Expiry = (Date, Text)
 
 // Of the notes that one of these visits has yet to deliver, the first to expire before that date.
 fn first_late(state: State, visits: [(Text, Text)], notes: [Text], date: Date) -> Expiry? {
+  claim if result is some((day, note)) {
+    day < date
+      and state.notes.row(note)?.label.useful_until == day
+      and any key in visits { promises.is_undelivered(state, key.0, key.1, note) }
+  }
+
+  claim every key in visits {
+    every note in notes {
+      if promises.is_undelivered(state, key.0, key.1, note) {
+        state.notes.row(note)?.label.useful_until is some(day)
+          and (date <= day or (result is some(first) and first <= (day, note)))
+      }
+    }
+  }
+
   expiries: List<Expiry> = notes.map(note => (last_useful_day(state, note), note))
   expired = expiries.filter(expiry => expiry.0 < date).sorted()
   expired[try visits.filter_map(key => find_pending(state, key, expired)).min()]
@@ -144,6 +165,16 @@ fn last_useful_day(state: State, note: Str) -> Date {
 
 // The position of the first of these notes that the visit has yet to deliver.
 fn find_pending(state: State, key: (Text, Text), notes: [Expiry]) -> Int? {
+  claim if result is some(at) {
+    0 <= at < notes.size and promises.is_undelivered(state, key.0, key.1, notes[at].1)
+  }
+
+  claim every at, expiry in notes {
+    if promises.is_undelivered(state, key.0, key.1, expiry.1) {
+      result is some(first) and first <= at
+    }
+  }
+
   (trip, group) = key
   try state.visits.read(key, visit => notes.find_where(((_, note)) => {
     visit.notes.has(note) and not state.receipts.has((group, note, trip))
