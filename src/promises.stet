@@ -249,7 +249,8 @@ pub spec fn has_key(topic: Text, key: Text) -> Bool {
 
 pub spec fn is_about(state: State, note: Text, topic: Text) -> Bool {
   state.notes.row(note) is some(row)
-    and any key: Text { has_key(topic, key) and has_key(row.label.topic, key) }
+    and topics.key(topic) returns _
+    and has_key(row.label.topic, topics.key(topic))
 }
 
 pub spec fn is_on_topic(state: State, note: Text, request: Text) -> Bool {

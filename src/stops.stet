@@ -93,6 +93,10 @@ fn move_stop(edit state: State, tx: Tx, id: Text, position: Int, date: Date) {
 
   visits = visits_in(state, id, village)
   if first_late(state, visits, trip.load.notes.keys(), arrival) is some((latest_date, note)) {
+    prove if promises.is_valid(state) {
+      promises.expires_first(state, id, village, note, latest_date)
+    }
+
     fail TooLate { note, latest_date }
   }
 
