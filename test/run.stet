@@ -115,6 +115,14 @@ fn move_first_stop(api: Client, trip: Trip, date: Str) {
   Console.print("moved a stop to {date} in {Clock.monotonic() - began}")
 }
 
+// Every note is pending at every visit, and would be late.
+fn check_late_move(api: Client, trip: Trip) {
+  late = web.Request { method: "PATCH", body: :json(`{"date":"2999-01-02"}`) }
+  if api.send("/trips/{trip.id}/stops/0", late).status() != 409 {
+    panic("a late move wasn't refused")
+  }
+}
+
 fn visits_of(api: Client, trip: Trip) -> List<Visit> {
   reply = api.request("/trips/{trip.id}/manifest", web.Request { max_body: 64 << 20 })
   visits = json.decode<Manifest>(reply.body).visits
@@ -147,6 +155,7 @@ fn main() {
   _ = api.post("/trips/{plan(api, wanted).id}/close", :empty)
   gather(api, groups, route[0].village)
   trip = plan(api, wanted)
+  check_late_move(api, trip)
   move_first_stop(api, trip, "2998-12-31")
   for visit in visits_of(api, trip) {
     if visit.requests[0].notes != visit.pending { panic("a request lacks a note on its topic") }
