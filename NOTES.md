@@ -61,6 +61,7 @@ About moving a stop:
   another officer's trip, an unknown position, a closed trip, too early a date, and a late note.
 
 About the rest:
+- A write that was refused doesn't use up its key, so its retry is judged afresh.
 - `COORDINATOR_NAME` names an account whatever its case. After a start without it, nobody can
   disable, enable or reset a coordinator.
 - Village names are unique, whatever their case, so add the district to tell two apart. An extra

@@ -162,8 +162,8 @@ Proved of every change to the saved data:
   planned. It records which were waiting, and which of its notes are on each one's topic.
 - A request becomes answered just when a visit that counts toward it gets a receipt for a note on
   its topic, unless it was cancelled first. An answered or cancelled request never changes.
-- A group has at most three requests waiting or on the way. Only whoever entered one or a
-  coordinator can cancel it.
+- A group has at most three requests waiting or on the way, and a new one's topic matches none of
+  theirs. Only whoever entered one or a coordinator can cancel it.
 
 Proved of the functions that plan, settle and close a trip, move a stop, and cancel and describe a
 request:
@@ -181,6 +181,8 @@ request:
   that stop, the date isn't before the trip was planned, and no note that's pending there would be
   late. That stop then has the date, and no other stop changes. No visit is added, and no receipt or
   request is touched. A move that's refused changes nothing.
+- When a refusal names a note, it's the first to expire of those pending in that village, and the
+  date is its last useful day. A tie goes to the lower id. That this is the older note is only tested.
 - A request that's neither answered nor cancelled is on the way just while an open trip has a note
   for it that isn't withdrawn. So it waits again once those trips close.
 - Whoever entered a request, or a coordinator, can always cancel it unless it's answered.
@@ -190,7 +192,8 @@ request:
 
 The proofs stop at the saved data. They don't cover reading an HTTP call, signing in or writing a
 reply, or a call that panics or reaches a limit on time, memory or disk. They trust the store to
-keep what it's given. The named rules in `State.rules` are also checked on every change.
+keep what it's given. They take two topics to match if `topics.key` says so, and that function is
+only tested. The named rules in `State.rules` are also checked on every change.
 
 These rules hold in a new store and are kept by every change, but data that's already there isn't
 checked for them:
@@ -201,7 +204,6 @@ checked for them:
 
 Only checked at run time, by the store's unique indexes, and tested:
 - An officer has one open trip, a recording is one note, and a village's name is its own.
-- A group's requests that are waiting or on the way have different topics.
 
 Only tested:
 - That a neglected group's first turn is just one note, and its best. The loads of both the packer
@@ -210,6 +212,10 @@ Only tested:
 - That answered and cancelled requests don't slow a plan down, and nor do expired and withdrawn
   notes. A plan does look at the withdrawn notes that an open trip has for an unanswered request.
 - Which error a refused move gets.
+- Which topics match, and that the search agrees with requests and trips about it.
+- That a keyed write isn't done again for 90 days, on each route but signing in and out.
+- Who can disable, enable or reset whom, and the names of downloads.
+- That the data in src/old_data, which an earlier build saved, opens and follows today's rules.
 - Officers who plan, ask, cancel, move stops, hand in receipts and close trips at the same time.
 - Signing in, the other permissions, what an upload needs, and what replies show, including the
   manifest, the list of requests and a group's `is_neglected`.
