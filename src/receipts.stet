@@ -52,6 +52,7 @@ fn settle(edit state: State, tx: Tx, id: Text, deliveries: [Delivery]) {
 
   access.check_acts_for(tx, error.found(state.officer_of(id)))
   for at, delivery in deliveries {
+    // Just the receipts so far have been added.
     invariant every key: ReceiptKey {
       has_receipt(state, key)
         == (has_receipt(old state, key) or is_listed(key, id, deliveries[..at]))
