@@ -1,6 +1,6 @@
 import tasks
 import server/scenarios { Reply, TestClient, power_loss, start }
-import ./scenes { add_note, coordinator, created_id, new_officer, upload_path, with_server }
+import ./scenes { add_note, coordinator, new_officer, upload_path, with_server }
 
 with scenarios
 
@@ -9,7 +9,7 @@ test "a note's audio survives a power loss, byte for byte" {
     grace = coordinator()
     audio: List<u8> = [0, 255, 128, 10]
     sender = grace.with_header("content-type", "audio/amr")
-    id = created_id(sender.call_with_bytes("POST", upload_path(), audio))
+    id = add_note(sender, audio)
     power_loss()
     start([])
 
@@ -88,14 +88,12 @@ test "an upload needs audio and a sound label" {
       upload_path(language: "Luganda"),
       upload_path(until: "2027-02-28"),
       upload_path(until: "2027-04-31"),
-      upload_path().replace("2027-02-01", "2028-01-01"),
-      "{upload_path()}&recorded_by=nobody",
+      upload_path(from: "2028-01-01"),
+      upload_path(recorded_by: "nobody"),
     ]
-    for path in bad_paths {
-      expect grace.call_with_bytes("POST", path, "buzz").status() == 400
-    }
+    for path in bad_paths { expect scenes.upload(grace, "buzz", path).status() == 400 }
 
-    expect grace.call_with_bytes("POST", upload_path(), "").status() == 400
+    expect scenes.upload(grace, "", upload_path()).status() == 400
     expect grace.get("/notes").int_at("items.size") == 0
   })
 }
@@ -104,7 +102,7 @@ test "a recording that two officers upload at once becomes one note" {
   with_server(() => {
     officers = [coordinator(), new_officer(coordinator(), "okello")]
     replies = simulate(only: [], () => {
-      tasks.map_index(2, i => officers[i].call_with_bytes("POST", upload_path(), "buzz"))
+      tasks.map_index(2, i => scenes.upload(officers[i], "buzz", upload_path()))
     })
 
     expect replies.map(reply => reply.status()).sorted() == [201, 409]
@@ -127,7 +125,7 @@ test "notes are found by language and by topic" {
 test "a search overlooks stray spaces and a final full stop, and guesses no further" {
   with_server(() => {
     grace = coordinator()
-    note = created_id(grace.call_with_bytes("POST", upload_path(topic: "wax moth"), "buzz"))
+    note = add_note(grace, "buzz", topic: "wax moth")
     for topic in ["wax  moth", "wax\u{a0}moth", "wax\u{200b} moth", "Wax moth . "] {
       expect scenes.notes_on(grace, topic) == [note]
     }

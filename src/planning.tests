@@ -280,10 +280,8 @@ fn Region.apply(edit self, edit grace: TestClient, event: Event) {
   match event {
     :upload(speech, bytes, lasts, maker, topic) => {
       (until, by) = (@today + lasts.days, maker.map(pick => @groups[pick % @groups.size].id))
-      path =
-        "{scenes.upload_path(speech.name, date_of(until), topic.name)}&recorded_by={by else ""}"
       audio = List.filled(bytes, u8(@notes.size))
-      id = created_id(grace.call_with_bytes("POST", path, audio))
+      id = add_note(grace, audio, speech.name, date_of(until), topic.name, by else "")
       @notes.push(KnownNote { id, speech, bytes, until, by, topic, is_withdrawn: false })
     }
     :ask(pick, topic) => {

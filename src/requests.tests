@@ -24,17 +24,6 @@ fn found(world: District, query: Str) -> List<Text> {
   page.at("items").items().map(item => item.at("id").decode<Text>())
 }
 
-fn note_on(
-  world: District,
-  topic: Str,
-  bytes: Size,
-  language: Str = "lug",
-  until: Str = "2027-04-30",
-) -> Text {
-  path = scenes.upload_path(language, until, topic)
-  created_id(world.okello.call_with_bytes("POST", path, topic.pad_end(bytes)))
-}
-
 fn deliver(world: District, trip: Str, note: Text) {
   expect scenes.send_receipts(world.grace, trip, world.group, [note]).status() == 204
 }
@@ -111,8 +100,8 @@ test "a request is on the way only while an open trip has a note for it that isn
   with_server(() => {
     world = set_up_district()
     okello = world.okello
-    notes: List<Text> = [note_on(world, "pests", 10), note_on(world, "PESTS", 20)]
-    _ = note_on(world, "harvest", 10)
+    notes: List<Text> = [world.add_note("pests", 10), world.add_note("PESTS", 20)]
+    _ = world.add_note("harvest", 10)
     (wax, pests) = (asks(world, "wax"), asks(world, "Pests"))
     first = world.plan(okello)
     expect listed_requests(okello, first, world.group) == [
@@ -138,7 +127,7 @@ test "asking and cancelling change no existing trip" {
   with_server(() => {
     world = set_up_district()
     okello = world.okello
-    _ = (note_on(world, "pests", 10), note_on(world, "wax", 10))
+    _ = (world.add_note("pests", 10), world.add_note("wax", 10))
     pests = asks(world, "pests")
     trip = world.plan(okello)
     planned = okello.get("/trips/{trip}/manifest").body
@@ -154,7 +143,7 @@ test "a receipt answers a request for good, even for a withdrawn note, unless it
   with_server(() => {
     world = set_up_district()
     okello = world.okello
-    notes = [note_on(world, "pests", 10), note_on(world, "wax", 10)]
+    notes = [world.add_note("pests", 10), world.add_note("wax", 10)]
     (pests, wax) = (asks(world, "pests"), asks(world, "wax"))
     trip = world.plan(okello)
     expect okello.delete("/requests/{wax}").status() == 204
@@ -172,7 +161,7 @@ test "a receipt answers a request for good, even for a withdrawn note, unless it
 test "an earlier trip's receipt answers nothing, though a later trip has the same note" {
   with_server(() => {
     world = set_up_district()
-    note = note_on(world, "pests", 10)
+    note = world.add_note("pests", 10)
     earlier = world.plan(world.okello)
     close_trip(world.okello, earlier)
     pests = asks(world, "pests")
@@ -187,7 +176,7 @@ test "an earlier trip's receipt answers nothing, though a later trip has the sam
 test "a trip that's planned while a request is on the way doesn't list it, but counts toward it" {
   with_server(() => {
     world = set_up_district()
-    (_, larger) = (note_on(world, "pests", 10), note_on(world, "pests", 20))
+    (_, larger) = (world.add_note("pests", 10), world.add_note("pests", 20))
     pests = asks(world, "pests")
     (first, second) = (world.plan(world.okello, 10), world.plan(world.grace))
     expect listed_requests(world.grace, second, world.group).is_empty()
@@ -201,7 +190,7 @@ test "a trip that's planned while a request is on the way doesn't list it, but c
 test "whatever fails as a receipt races a cancellation, the status agrees with what was saved" {
   with_server(() => {
     world = set_up_district()
-    (note, pests) = (note_on(world, "pests", 10), asks(world, "pests"))
+    (note, pests) = (world.add_note("pests", 10), asks(world, "pests"))
     trip = world.plan(world.okello)
     replies = simulate(() => tasks.map_index(2, i => {
       if i == 0 { return world.grace.delete("/requests/{pests}") }
@@ -222,7 +211,7 @@ test "a note that an earlier trip brought leaves a request in need of a recordin
   with_server(() => {
     world = set_up_district()
     okello = world.okello
-    heard = note_on(world, "pests", 30)
+    heard = world.add_note("pests", 30)
     earlier = world.plan(okello)
     pests = asks(world, "pests")
     expect status(world, pests) == "waiting" and needs_recording(world, pests)
@@ -230,7 +219,7 @@ test "a note that an earlier trip brought leaves a request in need of a recordin
     close_trip(okello, earlier)
     expect status(world, pests) == "waiting" and needs_recording(world, pests)
 
-    newer = note_on(world, "pests", 35)
+    newer = world.add_note("pests", 35)
     expect not needs_recording(world, pests)
     _ = world.plan(okello, 100)
     expect status(world, pests) == "on_the_way" and not needs_recording(world, pests)
@@ -244,13 +233,12 @@ test "an active group needs a recording once no note could reach it today in Uga
     world = set_up_district()
     okello = world.okello
     pests = asks(world, "pests")
-    _ = (note_on(world, "pests", 10, "ach"), note_on(world, "pests", 12, until: "2027-03-01"))
-    own = "{scenes.upload_path(topic: "pests")}&recorded_by={world.group}"
-    _ = created_id(okello.call_with_bytes("POST", own, "z".repeat(11)))
+    _ = (world.add_note("pests", 10, "ach"), world.add_note("pests", 12, until: "2027-03-01"))
+    _ = scenes.add_note(okello, "z".repeat(11), topic: "pests", recorded_by: world.group)
     expect loaded(okello, world.plan(okello, 100)).is_empty()
     expect status(world, pests) == "waiting" and not needs_recording(world, pests)
 
-    _ = note_on(world, "pests and wax", 20)
+    _ = world.add_note("pests and wax", 20)
     move_clock(12h)  // It's now March 2 in Uganda, but not in UTC.
     expect needs_recording(world, pests)
     expect world.grace.patch("/groups/{world.group}", `{"is_active":false}`).status() == 200
@@ -266,7 +254,7 @@ test "requests are listed oldest first, in pages, by filters that combine" {
     (okello, other) = (world.okello, add_group(world.grace, world.kasana, ["lug"]))
     (wax, their_wax) = (asks(world, "wax"), asks(world, "wax", other))
     (pests, their_pests) = (asks(world, "pests"), asks(world, "pests", other))
-    _ = note_on(world, "Pests", 10)
+    _ = world.add_note("Pests", 10)
     expect okello.delete("/requests/{wax}").status() == 204
 
     expect found(world, "") == [wax, their_wax, pests, their_pests]
@@ -288,7 +276,7 @@ test "requests are listed oldest first, in pages, by filters that combine" {
 fn served_district() -> (District, Text) {
   world = set_up_district()
   other = add_group(world.grace, world.kasana, ["lug"])
-  note = note_on(world, "smoke", 5)
+  note = world.add_note("smoke", 5)
   trip = world.plan(world.okello)
   for group in [world.group, other] {
     expect scenes.send_receipts(world.okello, trip, group, [note]).status() == 204
@@ -315,8 +303,8 @@ test "a request goes before shorter notes, and only a receipt for its note answe
   with_server(() => {
     world = lone_served_group()
     okello = world.okello
-    (harvest_10, harvest_20) = (note_on(world, "harvest", 10), note_on(world, "harvest", 20))
-    (pests_60, _) = (note_on(world, "pests", 60), note_on(world, "pests", 70))
+    (harvest_10, harvest_20) = (world.add_note("harvest", 10), world.add_note("harvest", 20))
+    (pests_60, _) = (world.add_note("pests", 60), world.add_note("pests", 70))
     expect trial_load(world, 80) == [harvest_10, harvest_20]
 
     reply = scenes.ask(okello, world.group, "Pests")
@@ -343,8 +331,8 @@ test "a request goes before shorter notes, and only a receipt for its note answe
 test "a request that's on the way gets no space on another phone" {
   with_server(() => {
     world = lone_served_group()
-    harvest = [note_on(world, "harvest", 10), note_on(world, "harvest", 20)]
-    (pests_60, _) = (note_on(world, "pests", 60), note_on(world, "pests", 70))
+    harvest = [world.add_note("harvest", 10), world.add_note("harvest", 20)]
+    (pests_60, _) = (world.add_note("pests", 60), world.add_note("pests", 70))
     _ = asks(world, "pests")
     expect loaded(world.okello, world.plan(world.okello, 60)) == [pests_60]
     second = world.plan(world.grace, 70)
@@ -358,8 +346,8 @@ test "a request doesn't cost a neglected group its first turn" {
     world = lone_served_group()
     (okello, id) = (world.okello, asks(world, "pests"))
     _ = add_group(world.grace, world.kasana, ["ach"])
-    (pests, harvest) = (note_on(world, "pests", 60), note_on(world, "harvest", 10))
-    acholi = note_on(world, "harvest", 30, "ach")
+    (pests, harvest) = (world.add_note("pests", 60), world.add_note("harvest", 10))
+    acholi = world.add_note("harvest", 30, "ach")
 
     trip = world.plan(okello, 80)
     expect loaded(okello, trip) == [acholi, harvest] and status(world, id) == "waiting"
@@ -375,8 +363,8 @@ test "groups take turns with their requests, leaving out those that no note coul
     (world, other) = served_district()
     (queens, _, _) = (asks(world, "queens"), asks(world, "pests"), asks(world, "wax"))
     _ = asks(world, "hives", other)
-    (pests, wax) = (note_on(world, "pests", 30), note_on(world, "wax", 10))
-    hives = note_on(world, "hives", 40)
+    (pests, wax) = (world.add_note("pests", 30), world.add_note("wax", 10))
+    hives = world.add_note("hives", 40)
 
     expect trial_load(world, 80) == [pests, hives, wax]
     expect trial_load(world, 70) == [pests, hives]
@@ -389,8 +377,8 @@ test "groups that ask the same share a note, but each needs its own receipt" {
   with_server(() => {
     (world, other) = served_district()
     (ours, theirs) = (asks(world, "pests"), asks(world, "pests", other))
-    (pests_30, _) = (note_on(world, "pests", 30), note_on(world, "pests", 35))
-    harvest = note_on(world, "harvest", 10)
+    (pests_30, _) = (world.add_note("pests", 30), world.add_note("pests", 35))
+    harvest = world.add_note("harvest", 10)
 
     trip = world.plan(world.okello, 65)
     expect loaded(world.okello, trip) == [pests_30, harvest]
@@ -404,7 +392,7 @@ test "a note answers a request whose topic only looks the same" {
   with_server(() => {
     world = lone_served_group()
     okello = world.okello
-    (cattle, _) = (note_on(world, "ng'ombe", 10), scenes.add_note(okello, "buzz"))
+    (cattle, _) = (world.add_note("ng'ombe", 10), scenes.add_note(okello, "buzz"))
     id = asks(world, "Ng’ombe.")
     expect okello.get("/requests/{id}").text_at("topic") == "Ng’ombe."
     expect not needs_recording(world, id)
@@ -569,7 +557,7 @@ test "after any steps, each request is as a slow model says" (steps: Steps) {
     topics = [Topic.pests, :pests, :wax, :hives]
     var history = History {
       notes: List.filled_by(4, i => KnownNote {
-        id: note_on(world, topics[i].name, 10 + i),
+        id: world.add_note(topics[i].name, 10 + i),
         topic: topics[i],
       }),
     }

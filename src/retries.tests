@@ -8,9 +8,7 @@ with scenarios
 // This signs in anew, since the last session may have expired.
 fn with_key(name: Str, key: Str) -> TestClient { log_in(name).with_header("idempotency-key", key) }
 
-fn upload_with_key() -> Text {
-  created_id(with_key("okello", "u").call_with_bytes("POST", upload_path(), "buzz"))
-}
+fn upload_with_key() -> Text { scenes.add_note(with_key("okello", "u"), "buzz") }
 
 test "an upload that's retried weeks later doesn't bring back a withdrawn note" {
   with_server(() => {

@@ -71,18 +71,27 @@ pub fn upload_path(
   language: Str = "lug",
   until: Str = "2027-12-31",
   topic: Str = "harvest",
+  recorded_by: Str? = none,
+  from: Str = "2027-02-01",
 ) -> Text {
   "/notes?language={language}&topic={topic.percent_encode()}"
-    + "&useful_from=2027-02-01&useful_until={until}"
+    + "&useful_from={from}&useful_until={until}"
+    + if recorded_by is some(group) { "&recorded_by={group}" } else { "" }
+}
+
+pub fn upload(client: TestClient, audio: [u8], path: Str) -> Reply {
+  client.call_with_bytes("POST", path, audio)
 }
 
 pub fn add_note(
   client: TestClient,
-  audio: Str,
+  audio: [u8],
   language: Str = "lug",
   until: Str = "2027-12-31",
+  topic: Str = "harvest",
+  recorded_by: Str? = none,
 ) -> Text {
-  created_id(client.call_with_bytes("POST", upload_path(language, until), audio))
+  created_id(upload(client, audio, upload_path(language, until, topic, recorded_by)))
 }
 
 // The notes that a search finds, oldest first.
@@ -138,6 +147,17 @@ pub fn set_up_district() -> District {
     kasana,
     group: add_group(grace, kasana, ["lug"]),
   }
+}
+
+// Okello uploads a note with that many bytes of audio.
+pub fn District.add_note(
+  self,
+  topic: Str,
+  bytes: Size,
+  language: Str = "lug",
+  until: Str = "2027-04-30",
+) -> Text {
+  add_note(@okello, topic.pad_end(bytes), language, until, topic)
 }
 
 // Plans a trip to Kasana for the day after the scene begins, and returns its id.

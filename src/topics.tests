@@ -62,8 +62,7 @@ test "the search, requests and trips agree on which topics match" (labels: Topic
     grace = world.grace
     var notes = List<(Text, Meaning)>(), expected = Map<Text, scenes.ListedRequest>()
     for at, typed in labels {
-      path = scenes.upload_path(topic: typed.topic())
-      notes.push((created_id(grace.call_with_bytes("POST", path, "{at}")), typed.meaning))
+      notes.push((scenes.add_note(grace, "{at}", topic: typed.topic()), typed.meaning))
     }
 
     for typed in asked {

@@ -3,7 +3,7 @@ import tasks
 import server/scenarios { kill, move_clock, start }
 import ./scenes {
   add_group, add_note, add_village, assigned, coordinator, created_id, new_officer, plan_trip,
-  set_up_district, with_server,
+  set_up_district, upload, upload_path, with_server,
 }
 
 with scenarios
@@ -46,8 +46,7 @@ test "withdrawn notes, a group's own notes and inactive groups are left out" {
     inactive = add_group(world.grace, world.kasana, ["lug"])
     expect world.grace.patch("/groups/{inactive}", `{"is_active":false}`).status() == 200
     expect world.okello.delete("/notes/{add_note(world.okello, "wrong")}").status() == 204
-    own = "{scenes.upload_path()}&recorded_by={world.group}"
-    _ = created_id(world.okello.call_with_bytes("POST", own, "ours"))
+    _ = add_note(world.okello, "ours", recorded_by: world.group)
 
     manifest = world.okello.get("/trips/{world.plan(world.okello)}/manifest")
     expect manifest.int_at("load.size") == 0 and manifest.int_at("visits.size") == 1
@@ -159,8 +158,8 @@ test "an upload, a withdrawal or a correction doesn't change a plan, or lose its
 test "a note for a single day of a later season goes out now" {
   with_server(() => {
     world = set_up_district()
-    path = "/notes?language=lug&topic=wax&useful_from=9999-12-31&useful_until=9999-12-31"
-    note = created_id(world.okello.call_with_bytes("POST", path, "buzz"))
+    path = upload_path(until: "9999-12-31", topic: "wax", from: "9999-12-31")
+    note = created_id(upload(world.okello, "buzz", path))
     expect assigned(world.okello, world.plan(world.okello), world.group) == [note]
   })
 }
@@ -181,18 +180,18 @@ test "any long text that a caller sends is refused, or kept out of the manifest"
   (field, long) = (each(SentText.all), "a".repeat(300))
   with_server(() => {
     world = set_up_district()
-    (grace, path) = (world.grace, scenes.upload_path())
+    grace = world.grace
     name = json.object().put("name", long).finish()
     reply = match field {
       :village => grace.post("/villages", name)
       :group => grace.patch("/groups/{world.group}", name)
-      :topic => grace.call_with_bytes("POST", path.replace("harvest", long), "buzz")
-      :language => grace.call_with_bytes("POST", scenes.upload_path(long), "buzz")
-      :recorded_by => grace.call_with_bytes("POST", "{path}&recorded_by={long}", "buzz")
+      :topic => upload(grace, "buzz", upload_path(topic: long))
+      :language => upload(grace, "buzz", upload_path(language: long))
+      :recorded_by => upload(grace, "buzz", upload_path(recorded_by: long))
       :audio_type =>
-        grace.with_header("content-type", "audio/{long}").call_with_bytes("POST", path, "buzz")
+        upload(grace.with_header("content-type", "audio/{long}"), "buzz", upload_path())
       :video_type =>
-        grace.with_header("content-type", "video/{long}").call_with_bytes("POST", path, "buzz")
+        upload(grace.with_header("content-type", "video/{long}"), "buzz", upload_path())
     }
 
     expect reply.status() == if field is :audio_type | :video_type { 201 } else { 400 }
