@@ -5,8 +5,8 @@ import server/access_test { Customer }
 import server/request_search
 import server/scenarios
 import ./scenes {
-  add_group, add_note, add_village, coordinator, created_id, log_in, new_officer, plan_trip,
-  with_server,
+  add_group, add_note, add_village, coordinator, created_id, deliver, log_in, new_officer,
+  plan_trip, with_server,
 }
 
 fn set_up(name: Str) -> Customer {
@@ -25,7 +25,7 @@ fn set_up(name: Str) -> Customer {
   expect officer.post("/trips/{first}/close", "").status() == 200
   second = created_id(plan_trip(officer, [(village, "2027-03-09")]))
   expect scenes.move_stop(officer, second, 0, "2027-03-10").status() == 200
-  expect scenes.send_receipts(officer, second, group, [note]).status() == 204
+  deliver(officer, second, group, [note])
 
   Customer {
     people: [officer],

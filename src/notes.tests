@@ -1,6 +1,6 @@
 import tasks
 import server/scenarios { Reply, TestClient, power_loss, start }
-import ./scenes { add_note, coordinator, new_officer, upload_path, with_server }
+import ./scenes { add_note, coordinator, ids_in, new_officer, upload_path, with_server }
 
 with scenarios
 
@@ -127,11 +127,11 @@ test "a search overlooks stray spaces and a final full stop, and guesses no furt
     grace = coordinator()
     note = add_note(grace, "buzz", topic: "wax moth")
     for topic in ["wax  moth", "wax\u{a0}moth", "wax\u{200b} moth", "Wax moth . "] {
-      expect scenes.notes_on(grace, topic) == [note]
+      expect ids_in(grace.get("/notes?topic={topic.percent_encode()}")) == [note]
     }
 
     for topic in ["waxmoth", "wax moths", "wax. moth", "."] {
-      expect scenes.notes_on(grace, topic).is_empty()
+      expect ids_in(grace.get("/notes?topic={topic.percent_encode()}")).is_empty()
     }
   })
 }

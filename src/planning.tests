@@ -3,7 +3,7 @@ import runtime
 import server/attachments
 import server/scenarios { TestClient, day, move_clock }
 import ./scenes {
-  add_group, add_note, add_village, assigned, close_trip, created_id, date_of, loaded,
+  add_group, add_note, add_village, assigned, close_trip, created_id, date_of, deliver, loaded,
   send_receipts, set_up_district, with_server,
 }
 import ./state { AdviceRequest, Group, Label, Note, Outcome, Profile, Receipt, Village }
@@ -16,9 +16,9 @@ test "a group that was served gets a first turn again when its thirtieth day beg
     acholi = add_group(world.grace, world.kasana, ["ach"])
     (for_acholi, for_other) = (add_note(okello, "one", "ach"), add_note(okello, "two"))
     served = world.plan(okello)
-    expect send_receipts(okello, served, acholi, [for_acholi]).status() == 204  // on March 1
+    deliver(okello, served, acholi, [for_acholi])  // on March 1
     move_clock(day)
-    expect send_receipts(okello, served, world.group, [for_other]).status() == 204
+    deliver(okello, served, world.group, [for_other])
     close_trip(okello, served)
 
     // Only one of these fits, and the costly one goes only as a first turn.
@@ -267,7 +267,7 @@ fn Region.travel(edit self, grace: TestClient, stops: [(Int, Int)], room: Int, r
   for pick in receipts {
     if deliveries.is_empty() { break }
     (at, note) = deliveries[pick % deliveries.size]
-    expect send_receipts(grace, trip, @groups[at].id, [note]).status() == 204
+    deliver(grace, trip, @groups[at].id, [note])
     @groups[at].received.push(note)
     @groups[at].last_served = @today  // No stop is before today, so the receipt dates it.
     @waiting.retain(asked => not load.any(sent => sent.id == note and asked == (at, sent.topic)))

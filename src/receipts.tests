@@ -1,8 +1,8 @@
 import tasks
 import server/scenarios { day, move_clock }
 import ./scenes {
-  add_group, add_note, assigned, close_trip, created_id, new_officer, plan_trip, send_receipts,
-  set_up_district, with_server,
+  add_group, add_note, assigned, close_trip, created_id, deliver, new_officer, plan_trip,
+  send_receipts, set_up_district, with_server,
 }
 
 with scenarios
@@ -14,7 +14,7 @@ test "a receipt settles one note for one group, and the rest go out again" {
     neighbor = add_group(world.grace, world.kasana, ["lug"])
     (one, two) = (add_note(okello, "one"), add_note(okello, "two"))
     first = world.plan(okello)
-    expect send_receipts(okello, first, world.group, [one, one]).status() == 204
+    deliver(okello, first, world.group, [one, one])
     expect assigned(okello, first, world.group, "delivered") == [one]
     expect assigned(okello, first, world.group) == [two]
     close_trip(okello, first)
@@ -52,7 +52,7 @@ test "a receipt counts if it comes after its trip has closed and another has the
     first = world.plan(world.okello)
     close_trip(world.okello, first)
     second = world.plan(world.okello)
-    expect send_receipts(world.grace, first, world.group, [note]).status() == 204
+    deliver(world.grace, first, world.group, [note])
     close_trip(world.okello, second)
 
     expect assigned(world.okello, second, world.group, "missed") == [note]
@@ -79,7 +79,7 @@ test "whatever fails as a trip closes, an acknowledged receipt is kept and a ret
       if replies[i].end is :status(204) { expect delivered.has(note) }
     }
 
-    expect send_receipts(okello, trip, world.group, notes).status() == 204
+    deliver(okello, trip, world.group, notes)
     expect okello.get("/groups/{world.group}/receipts").int_at("items.size") == 2
   })
 }
@@ -94,7 +94,7 @@ test "a group keeps its first turn until it has a receipt, and is neglected agai
 
     close_trip(okello, world.plan(okello, 5))
     second = created_id(plan_trip(okello, [(world.kasana, "2027-12-31")], 5))
-    expect send_receipts(okello, second, world.group, [small]).status() == 204
+    deliver(okello, second, world.group, [small])
     close_trip(okello, second)
     expect assigned(okello, world.plan(okello, 5), acholi) == [large]
 
@@ -116,9 +116,7 @@ test "a group was last served at its latest stop, whichever receipt came last" {
     close_trip(world.okello, first)
     second = created_id(plan_trip(world.okello, [(world.kasana, "2027-03-09")]))
     move_clock(day * 20)
-    for trip in [second, first] {
-      expect send_receipts(world.okello, trip, world.group, [note]).status() == 204
-    }
+    for trip in [second, first] { deliver(world.okello, trip, world.group, [note]) }
 
     expect world.okello.get("/groups/{world.group}").text_at("last_served") == "2027-03-09"
   })
@@ -133,11 +131,9 @@ test "a group's or a note's list has just its own receipts, dated in Uganda" {
     trip = created_id(plan_trip(okello, [(world.kasana, "2027-03-05")]))
 
     move_clock(12h)  // It's now March 2 in Uganda, but not in UTC.
-    expect send_receipts(okello, trip, groups[0], [notes[0]]).status() == 204
+    deliver(okello, trip, groups[0], [notes[0]])
     move_clock(day * 8)
-    for at in 0..2 {
-      expect send_receipts(okello, trip, groups[at], [notes[at]]).status() == 204
-    }
+    for at in 0..2 { deliver(okello, trip, groups[at], [notes[at]]) }
 
     for at, (delivered, recorded) in [
       ("2027-03-02", "2027-03-01T21"),
@@ -163,7 +159,7 @@ test "a plan that races a receipt and a closing neither repeats a note nor stran
     first = world.plan(okello)
     trips = simulate(only: [], () => tasks.map_index(2, i => {
       if i == 0 { return world.plan(world.grace) }
-      expect send_receipts(okello, first, world.group, [delivered]).status() == 204
+      deliver(okello, first, world.group, [delivered])
       close_trip(okello, first)
       world.plan(okello)
     }))

@@ -2,8 +2,8 @@ import json
 import tasks
 import server/scenarios { Reply, kill, move_clock, start }
 import ./scenes {
-  District, ListedRequest, add_group, close_trip, created_id, listed_requests, loaded, new_officer,
-  set_up_district, with_server,
+  District, ListedRequest, add_group, close_trip, created_id, deliver, ids_in, listed_requests,
+  loaded, new_officer, refusal, set_up_district, with_server,
 }
 
 with scenarios
@@ -17,20 +17,6 @@ fn status(world: District, id: Str) -> Text { world.grace.get("/requests/{id}").
 
 fn needs_recording(world: District, id: Str) -> Bool {
   json.decode<Bool>(world.grace.get("/requests/{id}").json_at("needs_recording"))
-}
-
-fn found(world: District, query: Str) -> List<Text> {
-  page = json.parse(world.okello.get("/requests?{query}").body)
-  page.at("items").items().map(item => item.at("id").decode<Text>())
-}
-
-fn deliver(world: District, trip: Str, note: Text) {
-  expect scenes.send_receipts(world.grace, trip, world.group, [note]).status() == 204
-}
-
-fn conflict(reply: Reply) -> Text {
-  expect reply.status() == 409
-  reply.text_at("error")
 }
 
 test "a request shows who entered it, when, and its topic as it was typed" {
@@ -66,10 +52,10 @@ test "a group has three requests on different topics, and cancelling one makes r
     okello = world.okello
     (pests, wax, _) = (asks(world, "pests"), asks(world, "wax"), asks(world, "hives"))
     for topic in ["WAX", " wax "] {
-      expect conflict(scenes.ask(okello, world.group, topic)) == "duplicate"
+      expect refusal(scenes.ask(okello, world.group, topic)) == (409, "duplicate")
     }
 
-    expect conflict(scenes.ask(okello, world.group, "queens")) == "too_many_requests"
+    expect refusal(scenes.ask(okello, world.group, "queens")) == (409, "too_many_requests")
     _ = asks(world, "wax", add_group(world.grace, world.kasana, ["lug"]))
 
     amina = new_officer(world.grace, "amina")
@@ -109,7 +95,7 @@ test "a request is on the way only while an open trip has a note for it that isn
       ListedRequest { id: pests, topic: "Pests", notes },
     ]
     expect status(world, wax) == "waiting" and status(world, pests) == "on_the_way"
-    expect conflict(scenes.ask(okello, world.group, "pests")) == "duplicate"
+    expect refusal(scenes.ask(okello, world.group, "pests")) == (409, "duplicate")
     close_trip(okello, first)
     expect status(world, pests) == "waiting"
 
@@ -148,12 +134,12 @@ test "a receipt answers a request for good, even for a withdrawn note, unless it
     trip = world.plan(okello)
     expect okello.delete("/requests/{wax}").status() == 204
     expect okello.delete("/notes/{notes[0]}").status() == 204
-    for note in notes { deliver(world, trip, note) }
+    for note in notes { deliver(world.grace, trip, world.group, [note]) }
     close_trip(okello, trip)
 
     kill()
     start([])
-    expect conflict(okello.delete("/requests/{pests}")) == "answered"
+    expect refusal(okello.delete("/requests/{pests}")) == (409, "answered")
     expect status(world, pests) == "answered" and status(world, wax) == "cancelled"
   })
 }
@@ -166,9 +152,9 @@ test "an earlier trip's receipt answers nothing, though a later trip has the sam
     close_trip(world.okello, earlier)
     pests = asks(world, "pests")
     later = world.plan(world.okello)
-    deliver(world, earlier, note)
+    deliver(world.grace, earlier, world.group, [note])
     expect status(world, pests) == "on_the_way"
-    deliver(world, later, note)
+    deliver(world.grace, later, world.group, [note])
     expect status(world, pests) == "answered"
   })
 }
@@ -182,7 +168,7 @@ test "a trip that's planned while a request is on the way doesn't list it, but c
     expect listed_requests(world.grace, second, world.group).is_empty()
     close_trip(world.okello, first)
     expect status(world, pests) == "on_the_way"
-    deliver(world, second, larger)
+    deliver(world.grace, second, world.group, [larger])
     expect status(world, pests) == "answered"
   })
 }
@@ -215,7 +201,7 @@ test "a note that an earlier trip brought leaves a request in need of a recordin
     earlier = world.plan(okello)
     pests = asks(world, "pests")
     expect status(world, pests) == "waiting" and needs_recording(world, pests)
-    deliver(world, earlier, heard)
+    deliver(world.grace, earlier, world.group, [heard])
     close_trip(okello, earlier)
     expect status(world, pests) == "waiting" and needs_recording(world, pests)
 
@@ -257,18 +243,20 @@ test "requests are listed oldest first, in pages, by filters that combine" {
     _ = world.add_note("Pests", 10)
     expect okello.delete("/requests/{wax}").status() == 204
 
-    expect found(world, "") == [wax, their_wax, pests, their_pests]
-    expect found(world, "group={other}") == [their_wax, their_pests]
-    expect found(world, "status=cancelled") == [wax]
-    expect found(world, "needs_recording=true") == [their_wax]
-    expect found(world, "needs_recording=false") == [wax, pests, their_pests]
-    expect found(world, "group={world.group}&status=waiting&needs_recording=false") == [pests]
-    expect found(world, "group=nobody").is_empty() and found(world, "status=on_the_way").is_empty()
+    expect ids_in(okello.get("/requests")) == [wax, their_wax, pests, their_pests]
+    expect ids_in(okello.get("/requests?group={other}")) == [their_wax, their_pests]
+    expect ids_in(okello.get("/requests?status=cancelled")) == [wax]
+    expect ids_in(okello.get("/requests?needs_recording=true")) == [their_wax]
+    expect ids_in(okello.get("/requests?needs_recording=false")) == [wax, pests, their_pests]
+    expect ids_in(okello.get("/requests?group={world.group}&status=waiting&needs_recording=false"))
+      == [pests]
+    expect ids_in(okello.get("/requests?group=nobody")).is_empty()
+    expect ids_in(okello.get("/requests?status=on_the_way")).is_empty()
     expect okello.get("/requests?status=lost").status() == 400
 
-    expect found(world, "status=waiting&limit=2") == [their_wax, pests]
+    expect ids_in(okello.get("/requests?status=waiting&limit=2")) == [their_wax, pests]
     next = okello.get("/requests?status=waiting&limit=2").text_at("next")
-    expect found(world, "status=waiting&limit=2&from={next}") == [their_pests]
+    expect ids_in(okello.get("/requests?status=waiting&limit=2&from={next}")) == [their_pests]
   })
 }
 
@@ -278,9 +266,7 @@ fn served_district() -> (District, Text) {
   other = add_group(world.grace, world.kasana, ["lug"])
   note = world.add_note("smoke", 5)
   trip = world.plan(world.okello)
-  for group in [world.group, other] {
-    expect scenes.send_receipts(world.okello, trip, group, [note]).status() == 204
-  }
+  for group in [world.group, other] { deliver(world.okello, trip, group, [note]) }
 
   close_trip(world.okello, trip)
   (world, other)
@@ -314,16 +300,16 @@ test "a request goes before shorter notes, and only a receipt for its note answe
     expect listed_requests(okello, trip, world.group)
       == [ListedRequest { id, topic: "Pests", notes: [pests_60] }]
 
-    deliver(world, trip, harvest_10)
+    deliver(world.grace, trip, world.group, [harvest_10])
     close_trip(okello, trip)
     expect status(world, id) == "waiting"
-    deliver(world, trip, pests_60)
+    deliver(world.grace, trip, world.group, [pests_60])
     kill()
     start([])
     expect status(world, id) == "answered"
-      and conflict(okello.delete("/requests/{id}")) == "answered"
+      and refusal(okello.delete("/requests/{id}")) == (409, "answered")
     again = asks(world, "pests")
-    deliver(world, trip, pests_60)
+    deliver(world.grace, trip, world.group, [pests_60])
     expect status(world, again) == "waiting"
   })
 }
@@ -369,7 +355,7 @@ test "groups take turns with their requests, leaving out those that no note coul
     expect trial_load(world, 80) == [pests, hives, wax]
     expect trial_load(world, 70) == [pests, hives]
     expect trial_load(world, 69) == [pests, wax]
-    expect found(world, "needs_recording=true") == [queens]
+    expect ids_in(world.okello.get("/requests?needs_recording=true")) == [queens]
   })
 }
 
@@ -382,7 +368,7 @@ test "groups that ask the same share a note, but each needs its own receipt" {
 
     trip = world.plan(world.okello, 65)
     expect loaded(world.okello, trip) == [pests_30, harvest]
-    deliver(world, trip, pests_30)
+    deliver(world.grace, trip, world.group, [pests_30])
     close_trip(world.okello, trip)
     expect status(world, ours) == "answered" and status(world, theirs) == "waiting"
   })
@@ -396,13 +382,13 @@ test "a note answers a request whose topic only looks the same" {
     id = asks(world, "Ng’ombe.")
     expect okello.get("/requests/{id}").text_at("topic") == "Ng’ombe."
     expect not needs_recording(world, id)
-    expect conflict(scenes.ask(okello, world.group, "ng'ombe")) == "duplicate"
+    expect refusal(scenes.ask(okello, world.group, "ng'ombe")) == (409, "duplicate")
 
     trip = world.plan(okello, 10)
     expect loaded(okello, trip) == [cattle]
     expect listed_requests(okello, trip, world.group)
       == [ListedRequest { id, topic: "Ng’ombe.", notes: [cattle] }]
-    deliver(world, trip, cattle)
+    deliver(world.grace, trip, world.group, [cattle])
     expect status(world, id) == "answered"
   })
 }
@@ -415,10 +401,10 @@ test "saved requests that now match both stay, and only a new trip has a note fo
     })
 
     world = District { grace: ruth, okello: ruth, kasana: ids[0], group: ids[1] }
-    (note, planned, asked) = (ids[2], ids[3], found(world, "status=waiting"))
+    (note, planned, asked) = (ids[2], ids[3], ids_in(ruth.get("/requests?status=waiting")))
     expect asked.size == 2
     expect listed_requests(ruth, planned, world.group).map(listed => listed.notes.size) == [0, 0]
-    expect conflict(scenes.ask(ruth, world.group, "ng'ombe")) == "duplicate"
+    expect refusal(scenes.ask(ruth, world.group, "ng'ombe")) == (409, "duplicate")
     expect ruth.delete("/requests/{asks(world, "wax")}").status() == 204
     close_trip(ruth, planned)
 
@@ -427,8 +413,8 @@ test "saved requests that now match both stay, and only a new trip has a note fo
       ListedRequest { id: asked[0], topic: "ng’ombe", notes: [note] },
       ListedRequest { id: asked[1], topic: "ng'ombe.", notes: [note] },
     ]
-    deliver(world, next, note)
-    expect found(world, "status=answered") == asked
+    deliver(world.grace, next, world.group, [note])
+    expect ids_in(ruth.get("/requests?status=answered")) == asked
   })
 }
 
@@ -493,9 +479,9 @@ fn History.apply(edit self, world: District, step: Step) {
       reply = scenes.ask(grace, world.group, topic.name)
       open = @requests.filter(asked => @status(asked) is :waiting | :on_the_way)
       if open.any(asked => asked.topic == topic) {
-        expect conflict(reply) == "duplicate"
+        expect refusal(reply) == (409, "duplicate")
       } else if open.size == 3 {
-        expect conflict(reply) == "too_many_requests"
+        expect refusal(reply) == (409, "too_many_requests")
       } else {
         @requests.push(KnownRequest { id: created_id(reply), topic, earlier_trips: @trips.size })
       }
@@ -530,7 +516,7 @@ fn History.apply(edit self, world: District, step: Step) {
       edit trip = @trips[position(pick, @trips.size)]
       if trip.notes.is_empty() { return }
       note = trip.notes[which % trip.notes.size]
-      deliver(world, trip.id, note.id)
+      deliver(world.grace, trip.id, world.group, [note.id])
       trip.received.push(note)
     }
     :close(pick) => {

@@ -47,6 +47,15 @@ pub fn created_id(reply: Reply) -> Text {
   reply.text_at("id")
 }
 
+// The status and the error's code.
+pub fn refusal(reply: Reply) -> (Int, Text) { (reply.status(), reply.text_at("error")) }
+
+// The id of each item in one of a reply's lists.
+pub fn ids_in(reply: Reply, list: Str = "items") -> List<Text> {
+  body = json.parse(reply.body)
+  body.at(list).items().map(item => item.at("id").decode<Text>())
+}
+
 pub fn add_village(client: TestClient, name: Str) -> Text {
   created_id(client.post("/villages", json.object().put("name", name).finish()))
 }
@@ -94,12 +103,6 @@ pub fn add_note(
   created_id(upload(client, audio, upload_path(language, until, topic, recorded_by)))
 }
 
-// The notes that a search finds, oldest first.
-pub fn notes_on(client: TestClient, topic: Str) -> List<Text> {
-  page = json.parse(client.get("/notes?topic={topic.percent_encode()}").body)
-  page.at("items").items().map(note => note.at("id").decode<Text>()).reversed()
-}
-
 // Each stop is a village's id and a date.
 pub fn plan_trip(client: TestClient, stops: [(Text, Text)], free_bytes: Int = 1000) -> Reply {
   route = stops.map(((village, date)) => SentStop { village, date })
@@ -110,8 +113,7 @@ data SentStop is json.Json { village: Text, date: Text }
 
 // The notes that a trip's manifest says to copy, in the order that they were chosen.
 pub fn loaded(client: TestClient, trip: Str) -> List<Text> {
-  manifest = json.parse(client.get("/trips/{trip}/manifest").body)
-  manifest.at("load").items().map(note => note.at("id").decode<Text>())
+  ids_in(client.get("/trips/{trip}/manifest"), "load")
 }
 
 // The notes that a trip's manifest lists for a group, with that status.
@@ -178,6 +180,11 @@ data SentReceipt is json.Json { group: Text, note: Text }
 pub fn send_receipts(client: TestClient, trip: Str, group: Str, notes: [Text]) -> Reply {
   receipts = notes.map(note => SentReceipt { group, note })
   client.post("/trips/{trip}/receipts", json.object().put("receipts", receipts).finish())
+}
+
+// Hands in receipts that have to be accepted.
+pub fn deliver(client: TestClient, trip: Str, group: Str, notes: [Text]) {
+  expect send_receipts(client, trip, group, notes).status() == 204
 }
 
 pub fn ask(client: TestClient, group: Str, topic: Str) -> Reply {

@@ -2,8 +2,8 @@ import json
 import tasks
 import server/scenarios { Reply, day, kill, move_clock, start }
 import ./scenes {
-  District, add_group, add_note, assigned, close_trip, created_id, date_of, loaded, new_officer,
-  with_server,
+  District, add_group, add_note, assigned, close_trip, created_id, date_of, deliver, loaded,
+  new_officer, refusal, with_server,
 }
 
 with scenarios
@@ -45,10 +45,6 @@ fn Tour.move(self, position: Int, to: Int) -> Reply {
   scenes.move_stop(@world.okello, @trip, position, date_of(to))
 }
 
-fn Tour.deliver(self, group: Str, notes: [Text]) {
-  expect scenes.send_receipts(@world.okello, @trip, group, notes).status() == 204
-}
-
 fn Tour.shown(self) -> Reply { @world.okello.get("/trips/{@trip}") }
 fn Tour.manifest(self) -> Reply { @world.okello.get("/trips/{@trip}/manifest") }
 fn Tour.group(self, id: Str) -> Reply { @world.okello.get("/groups/{id}") }
@@ -67,8 +63,6 @@ fn Tour.visits(self) -> List<(Text, Int)> { dated(@manifest(), "visits", "group"
 fn Tour.receipts(self, group: Str) -> List<(Text, Int)> {
   dated(@world.okello.get("/groups/{group}/receipts"), "items", "note", "delivered_on").sorted()
 }
-
-fn refusal(reply: Reply) -> (Int, Text) { (reply.status(), reply.text_at("error")) }
 
 test "a stop keeps its place in the route, and its visit takes the new day" {
   with_server(() => {
@@ -98,7 +92,7 @@ test "a day that's corrected afterwards dates the receipts, and so when a group 
     var tour = usual_tour()
     tour.wait(9)
     expect tour.move(0, to: 5).status() == 200
-    for group in [tour.a, tour.b] { tour.deliver(group, [tour.m]) }
+    for group in [tour.a, tour.b] { deliver(tour.world.okello, tour.trip, group, [tour.m]) }
     expect tour.receipts(tour.a) == [(tour.m, 5)] and tour.receipts(tour.b) == [(tour.m, 2)]
 
     for (days, is_neglected) in [(25, "false"), (1, "true")] {
@@ -139,10 +133,10 @@ test "a receipt keeps its date, even if it's sent again after a move" {
   with_server(() => {
     var tour = usual_tour()
     tour.wait(1)
-    tour.deliver(tour.a, [tour.m])
+    deliver(tour.world.okello, tour.trip, tour.a, [tour.m])
     expect tour.move(0, to: 5).status() == 200
     tour.wait(2)
-    tour.deliver(tour.a, [tour.m, tour.n])
+    deliver(tour.world.okello, tour.trip, tour.a, [tour.m, tour.n])
     expect tour.receipts(tour.a) == [(tour.m, 1), (tour.n, 3)]
     expect tour.group(tour.a).text_at("last_served") == date_of(3)
   })
@@ -186,8 +180,8 @@ test "only its officer or a coordinator moves a stop, and only on an open trip" 
 test "a visit can't move past a pending note's last useful day, even if the note is withdrawn" {
   with_server(() => {
     tour = usual_tour()
-    tour.deliver(tour.a, [tour.m])
-    tour.deliver(tour.b, [tour.n])
+    deliver(tour.world.okello, tour.trip, tour.a, [tour.m])
+    deliver(tour.world.okello, tour.trip, tour.b, [tour.n])
     if each(false, true) {
       expect tour.world.okello.delete("/notes/{tour.n}").status() == 204
     }
@@ -199,7 +193,7 @@ test "a visit can't move past a pending note's last useful day, even if the note
     expect (tour.shown().body, tour.manifest().body) == before
 
     // B still waits for m, but in another village.
-    tour.deliver(tour.a, [tour.n])
+    deliver(tour.world.okello, tour.trip, tour.a, [tour.n])
     expect tour.move(0, to: 91).status() == 200
     expect scenes.move_stop(tour.world.okello, tour.trip, 0, "9999-12-31").status() == 200
   })
@@ -211,7 +205,7 @@ test "a stop can move past a note's last day while another gets there in time fo
     c = add_group(tour.world.grace, tour.x, ["lug"])
     tour.plan([(tour.x, 1), (tour.x, 4)])
     expect tour.move(0, to: 91).status() == 200
-    tour.deliver(tour.a, [tour.m, tour.n])
+    deliver(tour.world.okello, tour.trip, tour.a, [tour.m, tour.n])
     expect refusal(tour.move(1, to: 92)) == (409, "note_too_late")
     expect tour.visits() == [(tour.a, 4), (c, 4)]
   })
@@ -234,9 +228,7 @@ test "a refused move names the pending note that expires first, and its last use
     expect okello.delete("/notes/{m}").status() == 204
     for (note, last_day) in [(m, 3), (n, 3), (k, 6)] {
       expect late_note(scenes.move_stop(okello, trip, 0, date_of(8))) == (note, date_of(last_day))
-      if note != k {
-        expect scenes.send_receipts(okello, trip, world.group, [note]).status() == 204
-      }
+      if note != k { deliver(okello, trip, world.group, [note]) }
     }
 
     expect okello.get("/trips/{trip}").text_at("route.0.date") == date_of(1)
@@ -250,7 +242,7 @@ test "a note that another trip has since delivered still holds a visit back" {
     (okello, earlier) = (copy tour.world.okello, copy tour.trip)
     close_trip(okello, earlier)
     tour.plan([(tour.x, 1)])
-    expect scenes.send_receipts(okello, earlier, tour.a, [tour.m, tour.n]).status() == 204
+    deliver(okello, earlier, tour.a, [tour.m, tour.n])
     expect late_note(tour.move(0, to: 91)) == (tour.m, date_of(90))
   })
 }
@@ -395,7 +387,7 @@ test "whatever is pending, a refusal names the first note to expire and the last
     for at, note in drawn {
       for group in (if note.is_acholi { 2 } else { 0 })..3 {
         if note.has_receipt[group] {
-          tour.deliver(groups[group], [notes[at]])
+          deliver(tour.world.okello, tour.trip, groups[group], [notes[at]])
         } else if groups[group] != tour.b and 1 + note.last_day < (first?.1 else 9) {
           first = (notes[at], 1 + note.last_day)
         }

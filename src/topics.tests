@@ -1,6 +1,6 @@
 import unicode
 import server/scenarios
-import ./scenes { created_id }
+import ./scenes { created_id, ids_in }
 
 test key {
   " Ng’ombe\u{a0} WA . " => "ng'ombe wa"
@@ -68,7 +68,7 @@ test "the search, requests and trips agree on which topics match" (labels: Topic
     for typed in asked {
       topic = typed.topic()
       matching = notes.filter(note => note.1 == typed.meaning).map(note => note.0)
-      expect scenes.notes_on(grace, topic) == matching
+      expect ids_in(grace.get("/notes?topic={topic.percent_encode()}")) == matching.reversed()
 
       group = scenes.add_group(grace, world.kasana, ["lug"])
       reply = scenes.ask(grace, group, topic)

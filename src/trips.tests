@@ -2,8 +2,8 @@ import json
 import tasks
 import server/scenarios { kill, move_clock, start }
 import ./scenes {
-  add_group, add_note, add_village, assigned, coordinator, created_id, new_officer, plan_trip,
-  set_up_district, upload, upload_path, with_server,
+  add_group, add_note, add_village, assigned, coordinator, created_id, deliver, new_officer,
+  plan_trip, set_up_district, upload, upload_path, with_server,
 }
 
 with scenarios
@@ -150,7 +150,7 @@ test "an upload, a withdrawal or a correction doesn't change a plan, or lose its
     manifest = okello.get("/trips/{trip}/manifest")
     expect manifest.json_at("visits") == planned
     expect manifest.int_at("load.size") == 1 and manifest.json_at("load.0.is_withdrawn") == "true"
-    expect scenes.send_receipts(okello, trip, world.group, [note]).status() == 204
+    deliver(okello, trip, world.group, [note])
     expect assigned(okello, trip, world.group, "delivered") == [note]
   })
 }
