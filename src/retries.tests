@@ -66,8 +66,7 @@ test "a retried change of password doesn't undo a reset, until its key is 90 day
       wait(pause)
       expect change_password(key).status() == 200
       expect log_in("grace").put(path, `{"password":"okello password"}`).status() == 204
-      retried = change_password(key)
-      expect retried.status() == 409 and retried.text_at("error") == "already_done"
+      expect scenes.refusal(change_password(key)) == (409, "already_done")
     }
   })
 }
@@ -115,17 +114,17 @@ fn send_every_write() -> Sent {
   account = `{"name":"okello","password":"okello password"}`
   officer = created_id(sent.add(grace, "POST", "/officers", account))
   village = created_id(sent.add(grace, "POST", "/villages", `{"name":"Kasana"}`))
-  profile = `{"name":"A","village":"X","languages":["lug"]}`.replace("X", village)
+  profile = scenes.group_body(village, ["lug"])
   group = created_id(sent.add(grace, "POST", "/groups", profile))
   _ = sent.add(grace, "PATCH", "/groups/{group}", `{"name":"B"}`)
 
   okello = log_in("okello")
   note = created_id(sent.add(okello, "POST", upload_path(until: date_of(5)), "buzz"))
   asked = created_id(sent.add(okello, "POST", "/groups/{group}/requests", `{"topic":"wax"}`))
-  plan = `{"free_bytes":9,"route":[{"village":"X","date":"2027-03-02"}]}`.replace("X", village)
+  plan = scenes.trip_body([(village, date_of(1))], free_bytes: 9)
   trip = created_id(sent.add(okello, "POST", "/trips", plan))
   _ = sent.add(okello, "PATCH", "/trips/{trip}/stops/0", `{"date":"2027-03-03"}`)
-  batch = `{"receipts":[{"group":"G","note":"N"}]}`.replace("G", group).replace("N", note)
+  batch = scenes.receipts_body(group, [note])
   _ = sent.add(okello, "POST", "/trips/{trip}/receipts", batch)
   _ = sent.add(okello, "POST", "/trips/{trip}/close")
   _ = sent.add(okello, "DELETE", "/requests/{asked}")

@@ -71,9 +71,16 @@ pub fn new_officer(client: TestClient, name: Str) -> TestClient {
   log_in(name)
 }
 
+pub fn group_body(village: Str, languages: List<Text>) -> Text {
+  json.object()
+    .put("name", "Beekeepers")
+    .put("village", village)
+    .put("languages", languages)
+    .finish()
+}
+
 pub fn add_group(client: TestClient, village: Str, languages: List<Text>) -> Text {
-  body = json.object().put("name", "Beekeepers").put("village", village).put("languages", languages)
-  created_id(client.post("/groups", body.finish()))
+  created_id(client.post("/groups", group_body(village, languages)))
 }
 
 pub fn upload_path(
@@ -103,13 +110,17 @@ pub fn add_note(
   created_id(upload(client, audio, upload_path(language, until, topic, recorded_by)))
 }
 
+data SentStop is json.Json { village: Text, date: Text }
+
 // Each stop is a village's id and a date.
-pub fn plan_trip(client: TestClient, stops: [(Text, Text)], free_bytes: Int = 1000) -> Reply {
+pub fn trip_body(stops: [(Text, Text)], free_bytes: Int) -> Text {
   route = stops.map(((village, date)) => SentStop { village, date })
-  client.post("/trips", json.object().put("route", route).put("free_bytes", free_bytes).finish())
+  json.object().put("route", route).put("free_bytes", free_bytes).finish()
 }
 
-data SentStop is json.Json { village: Text, date: Text }
+pub fn plan_trip(client: TestClient, stops: [(Text, Text)], free_bytes: Int = 1000) -> Reply {
+  client.post("/trips", trip_body(stops, free_bytes))
+}
 
 // The notes that a trip's manifest says to copy, in the order that they were chosen.
 pub fn loaded(client: TestClient, trip: Str) -> List<Text> {
@@ -177,9 +188,12 @@ pub fn close_trip(client: TestClient, trip: Str) {
 
 data SentReceipt is json.Json { group: Text, note: Text }
 
+pub fn receipts_body(group: Str, notes: [Text]) -> Text {
+  json.object().put("receipts", notes.map(note => SentReceipt { group, note })).finish()
+}
+
 pub fn send_receipts(client: TestClient, trip: Str, group: Str, notes: [Text]) -> Reply {
-  receipts = notes.map(note => SentReceipt { group, note })
-  client.post("/trips/{trip}/receipts", json.object().put("receipts", receipts).finish())
+  client.post("/trips/{trip}/receipts", receipts_body(group, notes))
 }
 
 // Hands in receipts that have to be accepted.

@@ -144,8 +144,9 @@ test "an upload, a withdrawal or a correction doesn't change a plan, or lose its
 
     _ = add_note(okello, "newer")
     expect okello.delete("/notes/{note}").status() == 204
-    moved = `{"village":"ID","languages":["ach"],"is_active":false}`.replace("ID", pabbo)
-    expect world.grace.patch("/groups/{world.group}", moved).status() == 200
+    languages: List<Text> = ["ach"]
+    moved = json.object().put("village", pabbo).put("languages", languages).put("is_active", false)
+    expect world.grace.patch("/groups/{world.group}", moved.finish()).status() == 200
 
     manifest = okello.get("/trips/{trip}/manifest")
     expect manifest.json_at("visits") == planned
