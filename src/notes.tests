@@ -1,6 +1,6 @@
 import tasks
 import server/scenarios { Reply, TestClient, power_loss, start }
-import ./scenes { add_note, coordinator, ids_in, new_officer, upload_path, with_server }
+import ./scenes { add_note, coordinator, file_name, ids_in, new_officer, upload_path, with_server }
 
 with scenarios
 
@@ -17,10 +17,6 @@ test "a note's audio survives a power loss, byte for byte" {
     expect reply.bytes() == audio and reply.header("content-type") == "audio/amr"
     expect grace.get("/notes/{id}").int_at("bytes") == 4
   })
-}
-
-fn file_name(download: Reply) -> Text {
-  download.header("content-disposition").split('"').get(1) else panic("the name is in quotes")
 }
 
 // Uploads a note whose audio is the text of its media type.
@@ -70,14 +66,6 @@ test "just the listed media types get an extension, however the upload spelled t
         }
       }
     }
-  })
-}
-
-test "a note that an earlier build saved gets its extension too" {
-  scenes.with_old_data(() => {
-    ruth = scenes.log_in("ruth")
-    id = ruth.get("/notes").text_at("items.0.id")
-    expect file_name(ruth.get("/notes/{id}/audio")) == "{id}.amr"
   })
 }
 

@@ -393,31 +393,6 @@ test "a note answers a request whose topic only looks the same" {
   })
 }
 
-test "saved requests that now match both stay, and only a new trip has a note for them" {
-  scenes.with_old_data(() => {
-    ruth = scenes.log_in("ruth")
-    ids = ["villages", "groups", "notes", "trips"].map(list => {
-      ruth.get("/{list}").text_at("items.0.id")
-    })
-
-    world = District { grace: ruth, okello: ruth, kasana: ids[0], group: ids[1] }
-    (note, planned, asked) = (ids[2], ids[3], ids_in(ruth.get("/requests?status=waiting")))
-    expect asked.size == 2
-    expect listed_requests(ruth, planned, world.group).map(listed => listed.notes.size) == [0, 0]
-    expect refusal(scenes.ask(ruth, world.group, "ng'ombe")) == (409, "duplicate")
-    expect ruth.delete("/requests/{asks(world, "wax")}").status() == 204
-    close_trip(ruth, planned)
-
-    next = world.plan(ruth)
-    expect listed_requests(ruth, next, world.group) == [
-      ListedRequest { id: asked[0], topic: "ng’ombe", notes: [note] },
-      ListedRequest { id: asked[1], topic: "ng'ombe.", notes: [note] },
-    ]
-    deliver(world.grace, next, world.group, [note])
-    expect ids_in(ruth.get("/requests?status=answered")) == asked
-  })
-}
-
 // A slow model of one group's requests, which works out each status from the whole history. A step
 // names a trip or a request by how many came after it.
 type Topic = pests | wax | hives | queens

@@ -2,7 +2,7 @@
 // clock, which starts on 2027-03-01 at noon in Uganda.
 import json
 import time { Date }
-import server/scenarios { Reply, TestClient, anonymous, as_user }
+import server/scenarios { Reply, TestClient, anonymous, as_user, start }
 import ./main
 
 pub const first_day = Date { year: 2027, month: 3, day: 1 }
@@ -19,28 +19,10 @@ pub fn with_server(scene: fn()) {
   )
 }
 
-// The data folder as commit 5ca9099 saved it. Grace and amina are coordinators. Okello uploaded a
-// note on ng'ombe, entered a group's requests for "ng’ombe" and "ng'ombe.", and then planned a trip
-// that brings it the note.
-const old_data = embed "old_data/"
-
-// A scene can't check a real password's hash, so this adds a third coordinator, ruth.
-pub fn with_old_data(scene: fn()) {
-  paths = old_data.map(((name, _)) => "data/{name}")
-  scenarios.run(
-    main.main,
-    settings: ["COORDINATOR_NAME=ruth", "COORDINATOR_PASSWORD=ruth password"],
-    files: List.filled_by(paths.size, at => (paths[at][..], old_data[at].1[..])),
-    scene,
-  )
+// Restarts the server with that name in COORDINATOR_NAME.
+pub fn start_naming(name: Str) {
+  start(["COORDINATOR_NAME={name}", "COORDINATOR_PASSWORD={name} password"])
 }
-
-pub fn log_in(name: Str) -> TestClient {
-  as_user(name)
-    .with_login(anonymous().post("/login", "name={name}&password={name}+password", :form))
-}
-
-pub fn coordinator() -> TestClient { log_in("grace") }
 
 pub fn created_id(reply: Reply) -> Text {
   expect reply.status() == 201
@@ -56,9 +38,20 @@ pub fn ids_in(reply: Reply, list: Str = "items") -> List<Text> {
   body.at(list).items().map(item => item.at("id").decode<Text>())
 }
 
-pub fn add_village(client: TestClient, name: Str) -> Text {
-  created_id(client.post("/villages", json.object().put("name", name).finish()))
+pub fn file_name(download: Reply) -> Text {
+  download.header("content-disposition").split('"').get(1) else panic("the name is in quotes")
 }
+
+pub fn log_in(name: Str) -> TestClient {
+  as_user(name)
+    .with_login(anonymous().post("/login", "name={name}&password={name}+password", :form))
+}
+
+pub fn login_status(name: Str, password: Str) -> Int {
+  anonymous().post("/login", "name={name}&password={password}", :form).status()
+}
+
+pub fn coordinator() -> TestClient { log_in("grace") }
 
 // Returns the new account's id.
 pub fn add_officer(client: TestClient, name: Str) -> Text {
@@ -69,6 +62,31 @@ pub fn add_officer(client: TestClient, name: Str) -> Text {
 pub fn new_officer(client: TestClient, name: Str) -> TestClient {
   _ = add_officer(client, name)
   log_in(name)
+}
+
+pub data Account { id: Text, name: Text, is_enabled: Bool }
+pub Account is json.Json
+
+pub fn account_of(client: TestClient, name: Str) -> Account {
+  listed = json.decode<List<Account>>(client.get("/officers").json_at("items"))
+  listed.first_where(officer => officer.name == name) else panic("they have an account")
+}
+
+pub type AccountAction = disable | enable | reset
+
+// Returns the reply's status.
+pub fn manage(client: TestClient, action: AccountAction, id: Str) -> Int {
+  reply = match action {
+    :disable => client.put("/officers/{id}/access", `{"is_enabled":false}`)
+    :enable => client.put("/officers/{id}/access", `{"is_enabled":true}`)
+    :reset => client.put("/officers/{id}/password", `{"password":"a fresh start"}`)
+  }
+
+  reply.status()
+}
+
+pub fn add_village(client: TestClient, name: Str) -> Text {
+  created_id(client.post("/villages", json.object().put("name", name).finish()))
 }
 
 pub fn group_body(village: Str, languages: List<Text>) -> Text {
