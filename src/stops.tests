@@ -285,8 +285,9 @@ test "a move that races a receipt and a closing comes wholly before or after eac
   })
 }
 
-// A slow model of one trip, written from the ticket and rule 3. The route is X, Y and X again, and
-// the groups are A, B and C, which is in X.
+// A slow model of one trip. A visit takes the day of its village's earliest stop, and a move is
+// refused if it's to before the trip was planned, or would make a pending note late. The route is
+// X, Y and X again, and the groups are A, B and C, which is in X.
 type Place = Int where 0 <= it <= 2
 type Which = Int where 0 <= it <= 1
 type Day = Int where -1 <= it <= 7
