@@ -1,3 +1,4 @@
+import json
 import tasks
 import server/scenarios { Reply, TestClient, power_loss, start }
 import ./scenes { add_note, coordinator, file_name, ids_in, new_officer, upload_path, with_server }
@@ -16,6 +17,21 @@ test "a note's audio survives a power loss, byte for byte" {
     reply = grace.get("/notes/{id}/audio")
     expect reply.bytes() == audio and reply.header("content-type") == "audio/amr"
     expect grace.get("/notes/{id}").int_at("bytes") == 4
+  })
+}
+
+test "a cut download resumes only with its ETag as If-Range" {
+  with_server(() => {
+    okello = new_officer(coordinator(), "okello")
+    path = "/notes/{add_note(okello, "0123456789")}/audio"
+    resuming = okello.with_header("range", "bytes=4-")
+    whole = resuming.get(path)
+    expect whole.status() == 200 and whole.body == "0123456789"
+
+    rest = resuming.with_header("if-range", whole.header("etag")).get(path)
+    expect rest.status() == 206 and rest.body == "456789"
+    stale = resuming.with_header("if-range", `"other"`).get(path)
+    expect stale.status() == 200 and stale.body == "0123456789"
   })
 }
 
@@ -83,6 +99,40 @@ test "an upload needs audio and a sound label" {
 
     expect scenes.upload(grace, "", upload_path()).status() == 400
     expect grace.get("/notes").int_at("items.size") == 0
+  })
+}
+
+test "an unknown name in a query is ignored, and a repeated one is refused" {
+  with_server(() => {
+    world = scenes.set_up_district()
+    misspelled = scenes.upload(world.okello, "one", "{upload_path()}&recordedby={world.group}")
+    expect misspelled.status() == 201 and misspelled.json_at("recorded_by") == "null"
+    expect scenes.upload(world.okello, "two", "{upload_path()}&language=lug").status() == 400
+  })
+}
+
+test "a recording is a duplicate until it's withdrawn, and is then new to the groups that had it" {
+  with_server(() => {
+    world = scenes.set_up_district()
+    okello = world.okello
+    (note, trip) = (add_note(okello, "buzz"), world.plan(okello))
+    scenes.deliver(okello, trip, world.group, [note])
+    scenes.close_trip(okello, trip)
+
+    again = scenes.upload(okello, "buzz", upload_path(topic: "wax"))
+    expect again.status() == 409
+    expect again.body
+      == json.object()
+        .put("error", "duplicate")
+        .put("message", "that recording is already here")
+        .put("id", note)
+        .finish()
+
+    expect okello.delete("/notes/{note}").status() == 204
+    corrected = add_note(okello, "buzz", topic: "wax")
+    expect scenes.loaded(okello, world.plan(okello)) == [corrected]
+    listed = okello.get("/notes")
+    expect ids_in(listed) == [corrected, note] and listed.json_at("items.1.is_withdrawn") == "true"
   })
 }
 

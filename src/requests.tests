@@ -1,9 +1,9 @@
 import json
 import tasks
-import server/scenarios { Reply, kill, move_clock, start }
+import server/scenarios { day, kill, move_clock, start }
 import ./scenes {
-  District, ListedRequest, add_group, close_trip, created_id, deliver, ids_in, listed_requests,
-  loaded, new_officer, refusal, set_up_district, with_server,
+  District, ListedRequest, add_group, close_trip, created_id, date_of, deliver, ids_in,
+  listed_requests, loaded, new_officer, refusal, set_up_district, with_server,
 }
 
 with scenarios
@@ -43,6 +43,22 @@ test "an unknown group or request gets 404, and a topic is limited like a note's
     }
 
     _ = asks(world, "a".repeat(200))
+  })
+}
+
+test "an unknown name in a body is refused" {
+  with_server(() => {
+    world = set_up_district()
+    reply = world.okello.post("/groups/{world.group}/requests", `{"topic":"wax","urgent":true}`)
+    expect refusal(reply) == (400, "unknown_name")
+  })
+}
+
+test "topics that have only full stops and spaces match each other" {
+  with_server(() => {
+    world = set_up_district()
+    _ = asks(world, ".")
+    expect refusal(scenes.ask(world.okello, world.group, ". .")) == (409, "duplicate")
   })
 }
 
@@ -106,6 +122,22 @@ test "a request is on the way only while an open trip has a note for it that isn
     }
 
     expect status(world, pests) == "waiting"
+  })
+}
+
+test "a note that expires on an open trip keeps its request on the way, and can still answer it" {
+  with_server(() => {
+    world = set_up_district()
+    (okello, id) = (world.okello, asks(world, "harvest"))
+    note = scenes.add_note(okello, "buzz", until: date_of(3))
+    route: List<(Text, Text)> = [(world.kasana, date_of(2)), (world.kasana, date_of(8))]
+    trip = created_id(scenes.plan_trip(okello, route))
+    move_clock(day * 10)
+    expect status(world, id) == "on_the_way" and not needs_recording(world, id)
+
+    deliver(okello, trip, world.group, [note])
+    expect okello.get("/notes/{note}/receipts").text_at("items.0.delivered_on") == date_of(2)
+    expect status(world, id) == "answered"
   })
 }
 

@@ -1,7 +1,7 @@
 // Writes that are sent again with their Idempotency-Key, by an officer who never saw the reply.
 import tasks
 import server/scenarios { Reply, TestClient, day, kill, power_loss, start, wait }
-import ./scenes { created_id, date_of, log_in, set_up_district, upload_path, with_server }
+import ./scenes { created_id, date_of, log_in, refusal, set_up_district, upload_path, with_server }
 
 with scenarios
 
@@ -53,6 +53,20 @@ test "a late retry of a move, a request or a group undoes no correction" {
   })
 }
 
+test "a refused write doesn't use up its key, and each officer's keys are their own" {
+  with_server(() => {
+    world = set_up_district()
+    note = scenes.add_note(world.okello, "buzz", until: date_of(3))
+    (trip, keyed) = (world.plan(world.okello), with_key("okello", "k"))
+    expect refusal(scenes.move_stop(keyed, trip, 0, date_of(8))) == (409, "note_too_late")
+    scenes.deliver(world.okello, trip, world.group, [note])
+    expect scenes.move_stop(keyed, trip, 0, date_of(8)).status() == 200
+
+    expect refusal(scenes.move_stop(keyed, trip, 0, date_of(9))) == (409, "key_reused")
+    expect scenes.move_stop(with_key("grace", "k"), trip, 0, date_of(9)).status() == 200
+  })
+}
+
 fn change_password(key: Str) -> Reply {
   change = `{"old_password":"okello password","password":"mine alone now"}`
   with_key("okello", key).put("/me/password", change)
@@ -66,7 +80,7 @@ test "a retried change of password doesn't undo a reset, until its key is 90 day
       wait(pause)
       expect change_password(key).status() == 200
       expect log_in("grace").put(path, `{"password":"okello password"}`).status() == 204
-      expect scenes.refusal(change_password(key)) == (409, "already_done")
+      expect refusal(change_password(key)) == (409, "already_done")
     }
   })
 }

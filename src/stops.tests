@@ -177,6 +177,21 @@ test "only its officer or a coordinator moves a stop, and only on an open trip" 
   })
 }
 
+test "a move with several faults is refused for the first" {
+  with_server(() => {
+    world = scenes.set_up_district()
+    (okello, amina) = (world.okello, new_officer(world.grace, "amina"))
+    trip = world.plan(okello)
+    close_trip(okello, trip)
+
+    expect amina.patch("/trips/nothing/stops/5", `{}`).status() == 400
+    expect scenes.move_stop(amina, "nothing", 5, date_of(-1)).status() == 404
+    expect scenes.move_stop(amina, trip, 5, date_of(-1)).status() == 403
+    expect scenes.move_stop(okello, trip, 5, date_of(-1)).status() == 404
+    expect refusal(scenes.move_stop(okello, trip, 0, date_of(-1))) == (409, "trip_closed")
+  })
+}
+
 test "a visit can't move past a pending note's last useful day, even if the note is withdrawn" {
   with_server(() => {
     tour = usual_tour()

@@ -101,6 +101,23 @@ test "a note is held while its trip is open, and is eligible again once that clo
   })
 }
 
+test "an open trip holds its note even once the group has moved and the officer is disabled" {
+  with_server(() => {
+    world = set_up_district()
+    (grace, pabbo) = (world.grace, add_village(world.grace, "Pabbo"))
+    (note, his) = (add_note(world.okello, "buzz"), world.plan(world.okello))
+    moved = json.object().put("village", pabbo).finish()
+    expect grace.patch("/groups/{world.group}", moved).status() == 200
+    expect scenes.manage(grace, :disable, scenes.account_of(grace, "okello").id) == 204
+
+    route: List<(Text, Text)> = [(pabbo, "2027-03-02")]
+    hers = created_id(plan_trip(grace, route))
+    expect scenes.loaded(grace, hers).is_empty()
+    for trip in [his, hers] { scenes.close_trip(grace, trip) }
+    expect scenes.loaded(grace, created_id(plan_trip(grace, route))) == [note]
+  })
+}
+
 test "only its officer or a coordinator closes a trip, and closing it again changes nothing" {
   with_server(() => {
     world = set_up_district()

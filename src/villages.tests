@@ -26,3 +26,11 @@ test "a village needs a name of its own" {
     expect grace.post("/villages", `{"name":" "}`).status() == 400
   })
 }
+
+test "village names don't match as topics do" {
+  with_server(() => {
+    grace = coordinator()
+    for name in ["Kasana East", "Kasana  East", "Kasana East."] { _ = add_village(grace, name) }
+    expect grace.post("/villages", `{"name":"kasana east"}`).status() == 409
+  })
+}
