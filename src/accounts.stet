@@ -1,16 +1,14 @@
 // Officers' accounts. Nobody signs up by themselves: a coordinator adds them.
-import codec
-import error
 import json { Json }
-import sha256
 import server/account { Password }
 import server/http { Anyone, NoLimit, Request, Response }
 import server/members { Member }
-import server/saved_state { Draft, Tx }
+import server/saved_state { Draft }
 import server/verbs { Verbs }
 import ./access { Coordinator, Officer }
 import ./paging { Page, PageQuery }
-import ./state { database, days_to_keep_keys, State }
+import ./retries
+import ./state { database }
 
 pub fn add_routes(edit router: http.Router<Text>) {
   router.write("POST /logout", log_out)
@@ -44,7 +42,6 @@ fn log_out(caller: Officer, request: Request) -> Response {
 data PasswordChange is Json { old_password: Password, password: Password }
 
 fn change_password(caller: Officer, request: Request, change: PasswordChange) -> Response {
-  key: Text = request.header("idempotency-key") else ""
   members.new_password(
     request,
     caller,
@@ -52,22 +49,10 @@ fn change_password(caller: Officer, request: Request, change: PasswordChange) ->
     change.password,
     database,
     (Draft { state, tx }, member) => {
-      if not key.is_empty() { use_key(edit state, tx, key) }
+      retries.use_password_key(edit state, tx, request)
       http.json_of(200, view(member))
     },
   )
-}
-
-// `members.new_password` ignores an Idempotency-Key, so a retry would undo a coordinator's reset to
-// the old password. This refuses it as the store does on the other routes that take a password.
-fn use_key(edit state: State, tx: Tx, key: Str) {
-  digest = codec.hex(sha256.sha256(key))  // A header may be longer than a table's key.
-  if state.password_changes.get((tx.user_id, digest)) is some(changed_at)
-      and tx.now - changed_at < 24h * days_to_keep_keys {
-    fail error.conflict("this key was already used", code: "already_done")
-  }
-
-  state.password_changes.put((tx.user_id, digest), tx.now)
 }
 
 data NewOfficer is Json { name: Text, password: Text }

@@ -16,13 +16,13 @@ import ./groups
 import ./notes
 import ./receipts
 import ./requests
-import ./state { database, days_to_keep_keys }
+import ./retries
+import ./state { database }
 import ./stops
 import ./trips
 import ./villages
 
 const max_audio_per_officer = 20_000_000_000
-const max_keys_per_day = 100_000  // for each officer, on average over the days that keys are kept
 
 fn add_routes(edit router: http.Router<Text>) {
   accounts.add_routes(edit router)
@@ -60,9 +60,8 @@ fn main() {
   // Check the settings first, since opening the data may upgrade it, and that can't be undone.
   http_config.validate(host)
   store_options = saved_state.Options {
+    ..retries.store_options(),
     files: attachments.Options { max_bytes_per_owner: max_audio_per_officer },
-    idempotency_key_ttl: 24h * days_to_keep_keys,
-    max_idempotency_keys_per_caller: max_keys_per_day * days_to_keep_keys,
   }
 
   with saved_state.Store = database.open(store_options) {

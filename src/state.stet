@@ -248,9 +248,6 @@ fn State.has_audio(self, note: Str) -> Bool {
   @notes.read(note, row => row.audio is not none) == true
 }
 
-// An officer may be out of reach for weeks before they can retry a write with its Idempotency-Key.
-pub const days_to_keep_keys = 90
-
 pub const database = saved_state.Database<State>.new()
 
 pub State is saved_state.Stored {
@@ -258,7 +255,8 @@ pub State is saved_state.Stored {
   keeps_files = true
 
   fn rules(before: State, after: State, edit tx: Tx) {
-    // A new table won't compile until it's listed here.
+    // A new table won't compile until it's listed here. `password_changes` has no rule, because it
+    // only remembers used keys for retries.stet, and no other row or promise depends on it.
     State { villages, groups, notes, trips, visits, receipts, requests, password_changes: _ } =
       after
 
