@@ -11,6 +11,7 @@ import ./access { Officer }
 import ./calendar
 import ./packing { Language, NoteSize, max_note_bytes }
 import ./paging { Page, PageSize }
+import ./refusals
 import ./state { database, Label, Note, State }
 import ./topics
 
@@ -76,12 +77,8 @@ fn usable_media_type(sent: Str) -> MediaType {
   "application/octet-stream"
 }
 
-// An error's usual fields, and the id of the note that has the same audio.
-data Duplicate is Json {
-  error: Text = "duplicate",
-  message: Text = "that recording is already here",
-  id: Text,
-}
+// The note that already has an upload's audio.
+data Original is Json { id: Text }
 
 data UploadQuery is http.Query { label: format.Flat<Label> }
 
@@ -106,7 +103,8 @@ fn upload(caller: Officer, edit out: http.Stream, request: Request, query: Uploa
 fn save(edit state: State, edit tx: Tx, label: Label, media_type: Str, audio: File) -> Response {
   bytes = NoteSize.of(audio.blob.size) else fail error.bad_request("the recording is empty")
   if state.notes.find(it => it.sha256, audio.sha256) is some((original, _)) {
-    return http.json(409, json.encode(Duplicate { id: original }))
+    failure = error.conflict("that recording is already here", code: "duplicate")
+    return refusals.with_details(failure, Original { id: original })
   }
 
   (id, note) = (tx.new_id(), Note { label, bytes, media_type, uploaded_by: tx.user_id, audio })

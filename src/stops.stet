@@ -9,6 +9,7 @@ import ./access { Officer }
 import ./calendar
 import ./planning
 import ./promises
+import ./refusals
 import ./state { database, State, Stop, Visit }
 import ./trips
 
@@ -20,18 +21,17 @@ pub fn add_routes(edit router: http.Router<Text>) {
 
 data Move is Json { date: Date }
 
-// An error's usual fields, and the pending note that expires first, with its last useful day.
-data TooLate is Json {
-  error: Text = "note_too_late",
-  message: Text = "a pending note would reach that village after its last useful day",
-  note: Text,
-  latest_date: Date,
-}
+// The pending note that expires first, and its last useful day.
+data TooLate is Json { note: Text, latest_date: Date }
 
 fn move(caller: Officer, request: Request, id: Str, position: Int, wanted: Move) -> Response {
   database.write(request, caller, (state, tx) => {
     move_stop(edit state, tx, id, position, wanted.date) catch TooLate(late) {
-      return http.json(409, json.encode(late))
+      failure = error.conflict(
+        "a pending note would reach that village after its last useful day",
+        code: "note_too_late",
+      )
+      return refusals.with_details(failure, late)
     }
 
     http.json_of(200, trips.find_view(state, id))
