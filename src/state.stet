@@ -254,166 +254,33 @@ pub State is saved_state.Stored {
   keeps_members = true
   keeps_files = true
 
+  // A named rule is proved, and is also checked on every change. A promise is about rows that the
+  // change may not have read, so it's proved and never run.
   fn rules(before: State, after: State, edit tx: Tx) {
     // A new table won't compile until it's listed here. `password_changes` has no rule, because it
     // only remembers used keys for retries.stet, and no other row or promise depends on it.
-    State { villages, groups, notes, trips, visits, receipts, requests, password_changes: _ } =
-      after
+    State {
+      villages: _,
+      groups: _,
+      notes: _,
+      trips: _,
+      visits: _,
+      receipts: _,
+      requests: _,
+      password_changes: _,
+    } = after
 
-    villages_stay = villages.all_changes(before.villages, (_, _, now) => now is not none)
-    kept_villages_stay = tx.keeps_rule("a village is never removed", villages_stay)
-    proved require kept_villages_stay
+    village_rules(before, after, edit tx)
+    group_rules(before, after, edit tx)
+    note_rules(before, after, edit tx)
+    trip_rules(before, after, edit tx)
+    visit_rules(before, after, edit tx)
+    receipt_rules(before, after, edit tx)
+    request_rules(before, after, edit tx)
 
-    groups_stay = groups.all_changes(before.groups, (_, _, now) => {
-      now is some(group) and villages.has(group.profile.village)
-    })
-
-    kept_groups_stay =
-      tx.keeps_rule("a group is never removed, and is in a listed village", groups_stay)
-    proved require kept_groups_stay
-
-    // Open trips were planned by these.
-    labels_are_fixed = notes.all_changes(before.notes, (_, was, now) => {
-      was is none or (now?.label == was?.label and now?.bytes == was?.bytes)
-    })
-
-    kept_labels_are_fixed =
-      tx.keeps_rule("a note is never removed, and keeps its label and size", labels_are_fixed)
-    proved require kept_labels_are_fixed
-
-    // A load is added up from `bytes`, but it's the audio that goes on the phone.
-    sizes_are_real = notes.all_changes(before.notes, (_, _, now) => {
-      note = now else return true
-      audio = note.audio else return true
-      note.bytes == audio.blob.size
-    })
-
-    kept_sizes_are_real = tx.keeps_rule("a note's size is that of its audio", sizes_are_real)
-    proved require kept_sizes_are_real
-
-    only_own_notes = notes.all_changes(before.notes, (_, was, now) => {
-      (was else now) is some(note)
-        and access.acts_for(tx, note.uploaded_by)
-        and now?.uploaded_by == note.uploaded_by
-    })
-
-    kept_only_own_notes = tx.keeps_rule(
-      "a note keeps its uploader, and only they or a coordinator change it",
-      only_own_notes,
-    )
-    proved require kept_only_own_notes
-
-    only_own_trips = trips.all_changes(before.trips, (_, was, now) => {
-      (was else now) is some(trip) and access.acts_for(tx, trip.officer)
-    })
-
-    kept_only_own_trips =
-      tx.keeps_rule("only its officer or a coordinator changes a trip", only_own_trips)
-    proved require kept_only_own_trips
-
-    plans_are_fixed = trips.all_changes(before.trips, (_, was, now) => {
-      trip = was else return true
-      edited = now else return false
-      trip.closed_at is none
-        and (edited == Trip { ..trip, closed_at: tx.now } or edited.is_redated(trip))
-    })
-
-    kept_plans_are_fixed = tx.keeps_rule(
-      "a trip changes only while it's open, by closing or in its stops' dates",
-      plans_are_fixed,
-    )
-    proved require kept_plans_are_fixed
-
-    visits_are_fixed = visits.all_changes(before.visits, (_, was, now) => {
-      visit = was else return true
-      now is some(edited) and edited == Visit { ..visit, date: edited.date }
-    })
-
-    kept_visits_are_fixed = tx.keeps_rule("only a visit's date changes", visits_are_fixed)
-    proved require kept_visits_are_fixed
-
-    receipts_are_fixed = receipts.all_old_rows(before.receipts, _ => false)
-    kept_receipts_are_fixed =
-      tx.keeps_rule("a receipt is never changed or removed", receipts_are_fixed)
-    proved require kept_receipts_are_fixed
-
-    receipts_are_due = receipts.all_changes(before.receipts, ((group, note, trip), _, _) => {
-      before.due_date(trip, group, note) is not none
-    })
-
-    kept_receipts_are_due =
-      tx.keeps_rule("a receipt is for a note that its trip had for that group", receipts_are_due)
-    proved require kept_receipts_are_due
-
-    only_own_receipts = receipts.all_changes(before.receipts, ((_, _, trip), _, _) => {
-      before.officer_of(trip) is some(officer) and access.acts_for(tx, officer)
-    })
-
-    kept_only_own_receipts = tx.keeps_rule(
-      "only its officer or a coordinator hands in a trip's receipts",
-      only_own_receipts,
-    )
-    proved require kept_only_own_receipts
-
-    requests_start_open = requests.all_changes(before.requests, (_, was, now) => {
-      was is not none
-        or (now is some(asked)
-          and asked.outcome is none
-          and asked.entered_by == tx.user_id
-          and groups.has(asked.group))
-    })
-
-    kept_requests_start_open = tx.keeps_rule(
-      "a new request is open, is for a listed group, and names who entered it",
-      requests_start_open,
-    )
-    proved require kept_requests_start_open
-
-    topics_are_new = requests.all_changes(before.requests, (_, was, now) => {
-      asked = now else return true
-      was is not none or after.count_open_requests(asked.group, asked.topic) <= 1
-    })
-
-    kept_topics_are_new =
-      tx.keeps_rule("a new request's topic matches none that its group has open", topics_are_new)
-    proved require kept_topics_are_new
-
-    requests_only_end = requests.all_changes(before.requests, (_, was, now) => {
-      asked = was else return true
-      asked.outcome is none and now == AdviceRequest { ..asked, outcome: now?.outcome }
-    })
-
-    kept_requests_only_end =
-      tx.keeps_rule("the only change to a request is that it gets its outcome", requests_only_end)
-    proved require kept_requests_only_end
-
-    only_own_requests = requests.all_changes(before.requests, (_, _, now) => {
-      asked = now else return true
-      asked.outcome != :cancelled or access.acts_for(tx, asked.entered_by)
-    })
-
-    kept_only_own_requests =
-      tx.keeps_rule("only whoever entered a request or a coordinator cancels it", only_own_requests)
-    proved require kept_only_own_requests
-
-    few_requests = requests.all_new_values(
-      before.requests,
-      asked => asked.group,
-      group => { requests.count_by(it => it.open_for, group) <= 3 },
-    )
-
-    kept_few_requests = tx.keeps_rule("a group has at most three open requests", few_requests)
-    proved require kept_few_requests
-
-    // These are about rows that a change may not have read, so they're proved and never run.
+    // These span several tables, and each change keeps them if the saved data did. The `proved
+    // require` lines of the functions above reach the routes only while this one has some too.
     if not tx.skips_proof {
-      proved require promises.assigns_only_eligible(before, after)
-      proved require promises.assigns_all_that_fit(before, after)
-      proved require promises.loads_only_assigned(before, after)
-      proved require promises.gives_first_turns(before, after)
-      proved require promises.visits_list_requests(before, after)
-      proved require promises.answers_by_receipts(before, after)
-      proved require promises.dates_receipts(before, after, tx.now)
       proved require if promises.is_valid(before) { promises.is_valid(after) }
       proved require if promises.is_valid(before) { promises.closing_frees_notes(before, after) }
       proved require if promises.visits_follow_stops(before) { promises.visits_follow_stops(after) }
@@ -421,5 +288,181 @@ pub State is saved_state.Stored {
         promises.nothing_is_late(after)
       }
     }
+  }
+}
+
+fn village_rules(before: State, after: State, edit tx: Tx) {
+  villages_stay = after.villages.all_changes(before.villages, (_, _, now) => now is not none)
+  kept_villages_stay = tx.keeps_rule("a village is never removed", villages_stay)
+  proved require kept_villages_stay
+}
+
+fn group_rules(before: State, after: State, edit tx: Tx) {
+  groups_stay = after.groups.all_changes(before.groups, (_, _, now) => {
+    now is some(group) and after.villages.has(group.profile.village)
+  })
+
+  kept_groups_stay =
+    tx.keeps_rule("a group is never removed, and is in a listed village", groups_stay)
+  proved require kept_groups_stay
+}
+
+fn note_rules(before: State, after: State, edit tx: Tx) {
+  // Open trips were planned by these.
+  labels_are_fixed = after.notes.all_changes(before.notes, (_, was, now) => {
+    was is none or (now?.label == was?.label and now?.bytes == was?.bytes)
+  })
+
+  kept_labels_are_fixed =
+    tx.keeps_rule("a note is never removed, and keeps its label and size", labels_are_fixed)
+  proved require kept_labels_are_fixed
+
+  // A load is added up from `bytes`, but it's the audio that goes on the phone.
+  sizes_are_real = after.notes.all_changes(before.notes, (_, _, now) => {
+    note = now else return true
+    audio = note.audio else return true
+    note.bytes == audio.blob.size
+  })
+
+  kept_sizes_are_real = tx.keeps_rule("a note's size is that of its audio", sizes_are_real)
+  proved require kept_sizes_are_real
+
+  only_own_notes = after.notes.all_changes(before.notes, (_, was, now) => {
+    (was else now) is some(note)
+      and access.acts_for(tx, note.uploaded_by)
+      and now?.uploaded_by == note.uploaded_by
+  })
+
+  kept_only_own_notes = tx.keeps_rule(
+    "a note keeps its uploader, and only they or a coordinator change it",
+    only_own_notes,
+  )
+  proved require kept_only_own_notes
+}
+
+fn trip_rules(before: State, after: State, edit tx: Tx) {
+  only_own_trips = after.trips.all_changes(before.trips, (_, was, now) => {
+    (was else now) is some(trip) and access.acts_for(tx, trip.officer)
+  })
+
+  kept_only_own_trips =
+    tx.keeps_rule("only its officer or a coordinator changes a trip", only_own_trips)
+  proved require kept_only_own_trips
+
+  plans_are_fixed = after.trips.all_changes(before.trips, (_, was, now) => {
+    trip = was else return true
+    edited = now else return false
+    trip.closed_at is none
+      and (edited == Trip { ..trip, closed_at: tx.now } or edited.is_redated(trip))
+  })
+
+  kept_plans_are_fixed = tx.keeps_rule(
+    "a trip changes only while it's open, by closing or in its stops' dates",
+    plans_are_fixed,
+  )
+  proved require kept_plans_are_fixed
+
+  if not tx.skips_proof {
+    proved require promises.assigns_only_eligible(before, after)
+    proved require promises.assigns_all_that_fit(before, after)
+    proved require promises.loads_only_assigned(before, after)
+    proved require promises.gives_first_turns(before, after)
+  }
+}
+
+fn visit_rules(before: State, after: State, edit tx: Tx) {
+  visits_are_fixed = after.visits.all_changes(before.visits, (_, was, now) => {
+    visit = was else return true
+    now is some(edited) and edited == Visit { ..visit, date: edited.date }
+  })
+
+  kept_visits_are_fixed = tx.keeps_rule("only a visit's date changes", visits_are_fixed)
+  proved require kept_visits_are_fixed
+
+  if not tx.skips_proof {
+    proved require promises.visits_list_requests(before, after)
+  }
+}
+
+fn receipt_rules(before: State, after: State, edit tx: Tx) {
+  receipts_are_fixed = after.receipts.all_old_rows(before.receipts, _ => false)
+  kept_receipts_are_fixed =
+    tx.keeps_rule("a receipt is never changed or removed", receipts_are_fixed)
+  proved require kept_receipts_are_fixed
+
+  receipts_are_due = after.receipts.all_changes(before.receipts, ((group, note, trip), _, _) => {
+    before.due_date(trip, group, note) is not none
+  })
+
+  kept_receipts_are_due =
+    tx.keeps_rule("a receipt is for a note that its trip had for that group", receipts_are_due)
+  proved require kept_receipts_are_due
+
+  only_own_receipts = after.receipts.all_changes(before.receipts, ((_, _, trip), _, _) => {
+    before.officer_of(trip) is some(officer) and access.acts_for(tx, officer)
+  })
+
+  kept_only_own_receipts =
+    tx.keeps_rule("only its officer or a coordinator hands in a trip's receipts", only_own_receipts)
+  proved require kept_only_own_receipts
+
+  if not tx.skips_proof {
+    proved require promises.dates_receipts(before, after, tx.now)
+  }
+}
+
+fn request_rules(before: State, after: State, edit tx: Tx) {
+  requests_start_open = after.requests.all_changes(before.requests, (_, was, now) => {
+    was is not none
+      or (now is some(asked)
+        and asked.outcome is none
+        and asked.entered_by == tx.user_id
+        and after.groups.has(asked.group))
+  })
+
+  kept_requests_start_open = tx.keeps_rule(
+    "a new request is open, is for a listed group, and names who entered it",
+    requests_start_open,
+  )
+  proved require kept_requests_start_open
+
+  topics_are_new = after.requests.all_changes(before.requests, (_, was, now) => {
+    asked = now else return true
+    was is not none or after.count_open_requests(asked.group, asked.topic) <= 1
+  })
+
+  kept_topics_are_new =
+    tx.keeps_rule("a new request's topic matches none that its group has open", topics_are_new)
+  proved require kept_topics_are_new
+
+  requests_only_end = after.requests.all_changes(before.requests, (_, was, now) => {
+    asked = was else return true
+    asked.outcome is none and now == AdviceRequest { ..asked, outcome: now?.outcome }
+  })
+
+  kept_requests_only_end =
+    tx.keeps_rule("the only change to a request is that it gets its outcome", requests_only_end)
+  proved require kept_requests_only_end
+
+  only_own_requests = after.requests.all_changes(before.requests, (_, _, now) => {
+    asked = now else return true
+    asked.outcome != :cancelled or access.acts_for(tx, asked.entered_by)
+  })
+
+  kept_only_own_requests =
+    tx.keeps_rule("only whoever entered a request or a coordinator cancels it", only_own_requests)
+  proved require kept_only_own_requests
+
+  few_requests = after.requests.all_new_values(
+    before.requests,
+    asked => asked.group,
+    group => { after.requests.count_by(it => it.open_for, group) <= 3 },
+  )
+
+  kept_few_requests = tx.keeps_rule("a group has at most three open requests", few_requests)
+  proved require kept_few_requests
+
+  if not tx.skips_proof {
+    proved require promises.answers_by_receipts(before, after)
   }
 }
