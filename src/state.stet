@@ -10,64 +10,11 @@ import ./packing { Language, Load, NoteSize }
 import ./promises
 import ./topics
 
+part state/villages, state/groups, state/notes
+
 pub type Name = Text
   where it.size <= 200 and not unicode.trim(it).is_empty(),
     "must have 1 to 200 bytes, and not be blank"
-
-pub data Village { name: Name }
-pub data VillageIndexes { name: store.Index<Text> }
-
-// If a village were listed twice, a route through one entry would miss the other's groups.
-pub VillageIndexes is store.Indexes<Text, Village> {
-  fn add_keys(edit self, _id: Text, village: Village) {
-    @name.add_unique(unicode.name_key(village.name))
-  }
-}
-
-pub type Languages = List<Language> where 1 <= it.size <= 50
-
-// What a coordinator says about a group. One that isn't active is left out of new trips.
-pub data Profile is Json { name: Name, village: Text, languages: Languages, is_active: Bool = true }
-
-pub data Group { profile: Profile }
-pub data GroupIndexes { active_in: store.Index<Text> }
-
-pub GroupIndexes is store.Indexes<Text, Group> {
-  fn add_keys(edit self, _id: Text, group: Group) {
-    if group.profile.is_active { @active_in.add(group.profile.village) }
-  }
-}
-
-// What an officer says about a note. `recorded_by` is a group's id.
-pub data Label {
-  language: Language,
-  topic: Name,
-  useful_from: Date,
-  useful_until: Date,
-  recorded_by: Text? = none,
-}
-
-pub Label is Json { writes_null = true }
-
-// A note that was withdrawn has no audio.
-pub data Note {
-  label: Label,
-  bytes: NoteSize,
-  media_type: Text,
-  uploaded_by: Text,
-  audio: attachments.File?,
-}
-
-// `offered_until` has day numbers, since a proof can't tell which rows are in a range of dates.
-pub data NoteIndexes { sha256: store.Index<Text>, offered_until: store.Index<Int> }
-
-pub NoteIndexes is store.Indexes<Text, Note> {
-  fn add_keys(edit self, _id: Text, note: Note) {
-    audio = note.audio else return
-    @sha256.add_unique(audio.sha256)  // Otherwise a phone could carry one recording twice.
-    @offered_until.add(note.label.useful_until.day_number())
-  }
-}
 
 pub data Stop is Json { village: Text, date: Date }
 pub type Route = List<Stop> where 1 <= it.size <= 200
@@ -244,10 +191,6 @@ fn State.carries_answer(self, trip: Str, group: Str, request: Str) -> Bool {
   })) == true
 }
 
-fn State.has_audio(self, note: Str) -> Bool {
-  @notes.read(note, row => row.audio is not none) == true
-}
-
 pub const database = saved_state.Database<State>.new()
 
 pub State is saved_state.Stored {
@@ -289,55 +232,6 @@ pub State is saved_state.Stored {
       }
     }
   }
-}
-
-fn village_rules(before: State, after: State, edit tx: Tx) {
-  villages_stay = after.villages.all_changes(before.villages, (_, _, now) => now is not none)
-  kept_villages_stay = tx.keeps_rule("a village is never removed", villages_stay)
-  proved require kept_villages_stay
-}
-
-fn group_rules(before: State, after: State, edit tx: Tx) {
-  groups_stay = after.groups.all_changes(before.groups, (_, _, now) => {
-    now is some(group) and after.villages.has(group.profile.village)
-  })
-
-  kept_groups_stay =
-    tx.keeps_rule("a group is never removed, and is in a listed village", groups_stay)
-  proved require kept_groups_stay
-}
-
-fn note_rules(before: State, after: State, edit tx: Tx) {
-  // Open trips were planned by these.
-  labels_are_fixed = after.notes.all_changes(before.notes, (_, was, now) => {
-    was is none or (now?.label == was?.label and now?.bytes == was?.bytes)
-  })
-
-  kept_labels_are_fixed =
-    tx.keeps_rule("a note is never removed, and keeps its label and size", labels_are_fixed)
-  proved require kept_labels_are_fixed
-
-  // A load is added up from `bytes`, but it's the audio that goes on the phone.
-  sizes_are_real = after.notes.all_changes(before.notes, (_, _, now) => {
-    note = now else return true
-    audio = note.audio else return true
-    note.bytes == audio.blob.size
-  })
-
-  kept_sizes_are_real = tx.keeps_rule("a note's size is that of its audio", sizes_are_real)
-  proved require kept_sizes_are_real
-
-  only_own_notes = after.notes.all_changes(before.notes, (_, was, now) => {
-    (was else now) is some(note)
-      and access.acts_for(tx, note.uploaded_by)
-      and now?.uploaded_by == note.uploaded_by
-  })
-
-  kept_only_own_notes = tx.keeps_rule(
-    "a note keeps its uploader, and only they or a coordinator change it",
-    only_own_notes,
-  )
-  proved require kept_only_own_notes
 }
 
 fn trip_rules(before: State, after: State, edit tx: Tx) {
