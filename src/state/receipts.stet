@@ -1,0 +1,67 @@
+// The receipts, which say what was delivered.
+part of state
+
+pub type ReceiptKey = (Text, Text, Text)  // group, note and trip
+pub data Receipt { delivered_on: Date, recorded_at: Moment }
+pub data ReceiptIndexes { group_and_date: store.Index<(Text, Date)>, note: store.Index<Text> }
+
+pub ReceiptIndexes is store.Indexes<ReceiptKey, Receipt> {
+  fn add_keys(edit self, key: ReceiptKey, receipt: Receipt) {
+    (group, note, _) = key
+    @group_and_date.add((group, receipt.delivered_on))
+    @note.add(note)
+  }
+}
+
+pub fn State.has_receipt_for(self, group: Str, note: Str) -> Bool {
+  claim result == promises.has_received(self, group, note)
+
+  @receipts.count_under((group, note)) > 0
+}
+
+pub fn State.last_served(self, group: Str) -> Date? {
+  claim every day: Int {
+    promises.was_served_since(self, group, day)
+      == (result is some(date) and date.day_number() >= day)
+  }
+
+  latest = @receipts.all_by(it => it.group_and_date).under(group).reversed().limit(1).values()
+  prove every key: ReceiptKey {
+    if key.0 == group and @receipts.row(key) is not none { latest.size == 1 }
+  }
+
+  prove every key: ReceiptKey {
+    if key.0 == group and @receipts.row(key) is some(receipt) and latest.size == 1 {
+      receipt.delivered_on.day_number() <= latest[0].delivered_on.day_number()
+    }
+  }
+
+  latest.first()?.delivered_on
+}
+
+fn receipt_rules(before: State, after: State, edit tx: Tx) {
+  receipts_are_fixed = after.receipts.all_old_rows(before.receipts, _ => false)
+  kept_receipts_are_fixed =
+    tx.keeps_rule("a receipt is never changed or removed", receipts_are_fixed)
+  proved require kept_receipts_are_fixed
+
+  receipts_are_due = after.receipts.all_changes(before.receipts, ((group, note, trip), _, _) => {
+    before.due_date(trip, group, note) is not none
+  })
+
+  kept_receipts_are_due =
+    tx.keeps_rule("a receipt is for a note that its trip had for that group", receipts_are_due)
+  proved require kept_receipts_are_due
+
+  only_own_receipts = after.receipts.all_changes(before.receipts, ((_, _, trip), _, _) => {
+    before.officer_of(trip) is some(officer) and access.acts_for(tx, officer)
+  })
+
+  kept_only_own_receipts =
+    tx.keeps_rule("only its officer or a coordinator hands in a trip's receipts", only_own_receipts)
+  proved require kept_only_own_receipts
+
+  if not tx.skips_proof {
+    proved require promises.dates_receipts(before, after, tx.now)
+  }
+}
