@@ -111,7 +111,7 @@ fn save_plan(
     }
 
     prove promises.lists_requests(old state, group.id, visit)
-    add_visit(edit state, (id, group.id), trip.route, visit)
+    add_visit(edit state, id, group.id, trip.route, visit)
   }
 
   state.trips.insert(id, trip)
@@ -133,10 +133,10 @@ fn answer_to(asked: OpenRequest, assigned: Set<Text>, notes: [Candidate]) -> Ans
 
 // Every visit is added here, so each is at the first stop in its group's village, and none has a
 // note that its group can't understand or gets too late.
-fn add_visit(edit state: State, key: (Text, Text), route: [Stop], take visit: Visit) {
-  proved require is_sound(state, key.1, route, visit)
+fn add_visit(edit state: State, trip: Text, group: Text, route: [Stop], take visit: Visit) {
+  proved require is_sound(state, group, route, visit)
 
-  state.visits.insert(key, visit)
+  state.visits.insert((trip, group), visit)
 }
 
 fn check_route(state: State, route: [Stop], today: Date) {
@@ -359,11 +359,11 @@ spec fn is_sound(state: State, group_id: Str, route: [Stop], visit: Visit) -> Bo
 }
 
 spec fn adds_sound_visits(before: State, after: State, trip: Text, route: [Stop]) -> Bool {
-  every key: (Text, Text) {
-    identical(after.visits.row(key), before.visits.row(key))
-      or (key.0 == trip
-        and after.visits.row(key) is some(visit)
-        and is_sound(before, key.1, route, visit))
+  every other: Text, group: Text {
+    identical(after.visits.row((other, group)), before.visits.row((other, group)))
+      or (other == trip
+        and after.visits.row((other, group)) is some(visit)
+        and is_sound(before, group, route, visit))
   }
 }
 

@@ -1,7 +1,7 @@
 // What the service promises about its plans, in terms of the saved rows. Only proofs use this. It
 // calls none of the planner's code and reads no index, so that a slip there can't also be here.
 import time { Date }
-import ./state { ReceiptKey, State, Stop, Trip, Visit }
+import ./state { Receipt, State, Stop, Trip, Visit }
 import ./topics
 
 pub spec fn is_assigned(state: State, trip: Text, group: Text, note: Text) -> Bool {
@@ -12,8 +12,12 @@ pub spec fn is_open(state: State, trip: Text) -> Bool {
   state.trips.row(trip) is some(row) and row.closed_at is none
 }
 
+pub spec fn receipt_of(state: State, trip: Text, group: Text, note: Text) -> Receipt? {
+  state.receipts.row((group, note, trip))
+}
+
 pub spec fn has_received(state: State, group: Text, note: Text) -> Bool {
-  any trip: Text { state.receipts.row((group, note, trip)) is not none }
+  any trip: Text { receipt_of(state, trip, group, note) is not none }
 }
 
 pub spec fn is_bringing(state: State, trip: Text, group: Text, note: Text) -> Bool {
@@ -130,9 +134,10 @@ pub spec fn loads_only_assigned(before: State, after: State) -> Bool {
 
 // A delivery is dated by its stop, and never in the future, which would put off the group's turn.
 pub spec fn dates_receipts(before: State, after: State, now: Moment) -> Bool {
-  every key: ReceiptKey {
-    if before.receipts.row(key) is none and after.receipts.row(key) is some(receipt) {
-      before.visits.row((key.2, key.0)) is some(visit)
+  every trip: Text, group: Text, note: Text {
+    if receipt_of(before, trip, group, note) is none
+        and receipt_of(after, trip, group, note) is some(receipt) {
+      before.visits.row((trip, group)) is some(visit)
         and receipt.delivered_on == min(visit.date, day_in_uganda(now))
     }
   }
@@ -140,9 +145,8 @@ pub spec fn dates_receipts(before: State, after: State, now: Moment) -> Bool {
 
 // Whether the group has a receipt for that day number, or for a later one.
 pub spec fn was_served_since(state: State, group: Text, day: Int) -> Bool {
-  any key: ReceiptKey {
-    key.0 == group
-      and state.receipts.row(key) is some(receipt)
+  any trip: Text, note: Text {
+    receipt_of(state, trip, group, note) is some(receipt)
       and receipt.delivered_on.day_number() >= day
   }
 }
@@ -233,11 +237,12 @@ pub spec fn is_waiting(state: State, group: Text, request: Text) -> Bool {
 pub spec fn answers_by_receipts(before: State, after: State) -> Bool {
   every request: Text {
     if before.requests.row(request) is some(asked) and asked.outcome is none {
-      (after.requests.row(request)?.outcome == :answered) == any key: ReceiptKey {
-        before.receipts.row(key) is none
-          and after.receipts.row(key) is not none
-          and is_answer(before, key.2, key.0, key.1, request)
-      }
+      (after.requests.row(request)?.outcome == :answered)
+        == any trip: Text, group: Text, note: Text {
+          receipt_of(before, trip, group, note) is none
+            and receipt_of(after, trip, group, note) is not none
+            and is_answer(before, trip, group, note, request)
+        }
     }
   }
 }
@@ -276,9 +281,9 @@ pub spec fn lists_requests(state: State, group: Text, visit: Visit) -> Bool {
 
 // Since a visit's answers never change, only trips planned after a request count toward it.
 pub spec fn visits_list_requests(before: State, after: State) -> Bool {
-  every key: (Text, Text) {
-    if before.visits.row(key) is none and after.visits.row(key) is some(visit) {
-      lists_requests(before, key.1, visit)
+  every trip: Text, group: Text {
+    if before.visits.row((trip, group)) is none and after.visits.row((trip, group)) is some(visit) {
+      lists_requests(before, group, visit)
     }
   }
 }
@@ -371,9 +376,9 @@ pub spec fn is_arrival(route: [Stop], village: Text, date: Date) -> Bool {
 
 // Each visit is dated by its trip's earliest stop in its village.
 pub spec fn visits_follow_stops(state: State) -> Bool {
-  every key: (Text, Text) {
-    if state.visits.row(key) is some(visit) {
-      state.trips.row(key.0) is some(trip) and is_arrival(trip.route, visit.village, visit.date)
+  every trip: Text, group: Text {
+    if state.visits.row((trip, group)) is some(visit) {
+      state.trips.row(trip) is some(row) and is_arrival(row.route, visit.village, visit.date)
     }
   }
 }
@@ -383,7 +388,7 @@ pub spec fn is_in_time(state: State, note: Text, date: Date) -> Bool {
 }
 
 pub spec fn is_undelivered(state: State, trip: Text, group: Text, note: Text) -> Bool {
-  is_assigned(state, trip, group, note) and state.receipts.row((group, note, trip)) is none
+  is_assigned(state, trip, group, note) and receipt_of(state, trip, group, note) is none
 }
 
 // No note is due, or is recorded as delivered, after its last useful day.
@@ -393,8 +398,10 @@ pub spec fn nothing_is_late(state: State) -> Bool {
       is_in_time(state, note, visit.date)
     }
   })
-    and every key: ReceiptKey {
-      if state.receipts.row(key) is some(receipt) { is_in_time(state, key.1, receipt.delivered_on) }
+    and every trip: Text, group: Text, note: Text {
+      if receipt_of(state, trip, group, note) is some(receipt) {
+        is_in_time(state, note, receipt.delivered_on)
+      }
     }
 }
 

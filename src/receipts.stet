@@ -42,8 +42,10 @@ fn settle(edit state: State, tx: Tx, id: Text, deliveries: [Delivery]) {
 
   // Each receipt of the batch is saved, and no other.
   claim if succeeds {
-    every key: ReceiptKey {
-      has_receipt(state, key) == (has_receipt(old state, key) or is_listed(key, id, deliveries))
+    every trip: Text, group: Text, note: Text {
+      has_receipt(state, trip, group, note)
+        == (has_receipt(old state, trip, group, note)
+          or (trip == id and is_listed(deliveries, group, note)))
     }
   }
 
@@ -53,9 +55,10 @@ fn settle(edit state: State, tx: Tx, id: Text, deliveries: [Delivery]) {
   access.check_acts_for(tx, error.found(state.officer_of(id)))
   for at, delivery in deliveries {
     // Just the receipts so far have been added.
-    invariant every key: ReceiptKey {
-      has_receipt(state, key)
-        == (has_receipt(old state, key) or is_listed(key, id, deliveries[..at]))
+    invariant every trip: Text, group: Text, note: Text {
+      has_receipt(state, trip, group, note)
+        == (has_receipt(old state, trip, group, note)
+          or (trip == id and is_listed(deliveries[..at], group, note)))
     }
 
     invariant only_answers(old state, state)
@@ -66,11 +69,13 @@ fn settle(edit state: State, tx: Tx, id: Text, deliveries: [Delivery]) {
       state.due_date(id, delivery.group, delivery.note),
       "isn't a note that this trip had for that group",
     )
-    record(edit state, (delivery.group, delivery.note, id), due, tx.now)
+    record(edit state, id, delivery.group, delivery.note, due, tx.now)
   }
 }
 
-spec fn has_receipt(state: State, key: ReceiptKey) -> Bool { state.receipts.row(key) is not none }
+spec fn has_receipt(state: State, trip: Text, group: Text, note: Text) -> Bool {
+  promises.receipt_of(state, trip, group, note) is not none
+}
 
 spec fn only_answers(before: State, after: State) -> Bool {
   every id: Text {
@@ -84,33 +89,32 @@ spec fn once_answered(state: State, id: Text) -> AdviceRequest? {
     .map(asked => AdviceRequest { ..asked, outcome: asked.outcome else :answered })
 }
 
-spec fn is_listed(key: ReceiptKey, trip: Text, deliveries: [Delivery]) -> Bool {
-  any delivery in deliveries { key == (delivery.group, delivery.note, trip) }
+spec fn is_listed(deliveries: [Delivery], group: Text, note: Text) -> Bool {
+  any delivery in deliveries { delivery.group == group and delivery.note == note }
 }
 
 // A receipt that's sent again changes nothing. One that comes back ahead of its stop is dated
 // today, as a date in the future would put off the group's next first turn.
-fn record(edit state: State, key: ReceiptKey, due: Date, now: Moment) {
-  if state.receipts.has(key) { return }
-  state.receipts.insert(key, Receipt {
+fn record(edit state: State, trip: Text, group: Text, note: Text, due: Date, now: Moment) {
+  if state.has_delivered(trip, group, note) { return }
+  state.add_receipt(trip, group, note, Receipt {
     delivered_on: min(due, calendar.date_at(now)),
     recorded_at: now,
   })
 
-  answer_requests(edit state, key)
+  answer_requests(edit state, trip, group, note)
 }
 
-fn answer_requests(edit state: State, key: ReceiptKey) {
+fn answer_requests(edit state: State, trip: Text, group: Text, note: Text) {
   claim every id: Text {
     state.requests.row(id)
-      == if promises.is_answer(old state, key.2, key.0, key.1, id) {
+      == if promises.is_answer(old state, trip, group, note, id) {
         once_answered(old state, id)
       } else {
         (old state).requests.row(id)
       }
   }
 
-  (group, note, trip) = key
   served = state.requests_served(trip, group, note)
   for done, id in served {
     invariant every other: Text {

@@ -23,7 +23,7 @@ pub type State {
   pub groups: store.Table<Text, Group, store.InMemory, GroupIndexes> = store.Table(),
   pub notes: store.Table<Text, Note, store.InMemory, NoteIndexes> = store.Table(),
   pub trips: store.Table<Text, Trip, store.InMemory, TripIndexes> = store.Table(),
-  pub visits: store.Table<(Text, Text), Visit> = store.Table(),  // by trip and group
+  pub visits: store.Table<VisitKey, Visit> = store.Table(),
   pub receipts: store.Table<ReceiptKey, Receipt, store.InMemory, ReceiptIndexes> = store.Table(),
   pub requests: store.Table<Text, AdviceRequest, store.InMemory, RequestIndexes> = store.Table(),
 

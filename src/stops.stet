@@ -67,8 +67,8 @@ fn move_stop(edit state: State, tx: Tx, id: Text, position: Int, date: Date) {
   }
 
   // No group joins or leaves a trip. The store's rules say that only dates change in these rows.
-  claim every key: (Text, Text) {
-    (state.visits.row(key) is none) == ((old state).visits.row(key) is none)
+  claim every trip: Text, group: Text {
+    (state.visits.row((trip, group)) is none) == ((old state).visits.row((trip, group)) is none)
   }
 
   claim state.trips.differs_only_at(old state.trips, id)
@@ -91,8 +91,8 @@ fn move_stop(edit state: State, tx: Tx, id: Text, position: Int, date: Date) {
     at != position and stop.village == village and stop.date == arrival
   }
 
-  visits = visits_in(state, id, village)
-  if first_late(state, visits, trip.load.notes.keys(), arrival) is some((latest_date, note)) {
+  groups = groups_visited(state, id, village)
+  if first_late(state, id, groups, trip.load.notes.keys(), arrival) is some((latest_date, note)) {
     prove if promises.is_valid(state) {
       promises.expires_first(state, id, village, note, latest_date)
     }
@@ -108,50 +108,54 @@ fn move_stop(edit state: State, tx: Tx, id: Text, position: Int, date: Date) {
     }
   }
 
-  redate(edit state, visits, arrival)
+  redate(edit state, id, groups, arrival)
   state.trips.put(id, trip)
 }
 
-fn redate(edit state: State, visits: [(Text, Text)], date: Date) {
-  claim are_redated(old state, state, visits, date)
+fn redate(edit state: State, trip: Text, groups: [Text], date: Date) {
+  claim are_redated(old state, state, trip, groups, date)
 
-  for key in visits { _ = state.visits.update(key, visit => visit.date = date) }
+  for group in groups {
+    _ = state.visits.update((trip, group), visit => visit.date = date)
+  }
 }
 
-spec fn are_redated(before: State, after: State, visits: [(Text, Text)], date: Date) -> Bool {
-  every key: (Text, Text) {
-    if visits.has(key) and before.visits.row(key) is some(visit) {
-      identical(after.visits.row(key), some(Visit { ..visit, date }))
+spec fn are_redated(before: State, after: State, id: Text, groups: [Text], date: Date) -> Bool {
+  every trip: Text, group: Text {
+    if trip == id and groups.has(group) and before.visits.row((trip, group)) is some(visit) {
+      identical(after.visits.row((trip, group)), some(Visit { ..visit, date }))
     } else {
-      identical(after.visits.row(key), before.visits.row(key))
+      identical(after.visits.row((trip, group)), before.visits.row((trip, group)))
     }
   }
 }
 
-// The keys of the visits that were planned for the village, wherever their groups are now.
-fn visits_in(state: State, trip: Str, village: Str) -> List<(Text, Text)> {
-  claim every key: (Text, Text) {
-    result.has(key) == (key.0 == trip and state.visits.row(key)?.village == village)
+// The groups that the trip was planned to visit in the village, wherever they are now.
+fn groups_visited(state: State, trip: Text, village: Str) -> List<Text> {
+  claim every group: Text {
+    result.has(group) == (state.visits.row((trip, group))?.village == village)
   }
 
-  keys = state.visits.all().under(trip).keys()
-  keys.filter(key => state.visits.read(key, visit => visit.village == village) == true)
+  groups: List<Text> = state.visits.all().under(trip).keys().map(((_, group)) => group)
+  groups.filter(
+    group => state.visits.read((trip, group), visit => visit.village == village) == true
+  )
 }
 
 // A note's last useful day and its id, so that of two with the same day, the older sorts first.
 type Expiry = (Date, Text)
 
-// Of the notes that one of these visits has yet to deliver, the first to expire before that date.
-fn first_late(state: State, visits: [(Text, Text)], notes: [Text], date: Date) -> Expiry? {
+// Of the notes that the trip still owes one of these groups, the first to expire before that date.
+fn first_late(state: State, trip: Text, groups: [Text], notes: [Text], date: Date) -> Expiry? {
   claim if result is some((day, note)) {
     day < date
       and state.notes.row(note)?.label.useful_until == day
-      and any key in visits { promises.is_undelivered(state, key.0, key.1, note) }
+      and any group in groups { promises.is_undelivered(state, trip, group, note) }
   }
 
-  claim every key in visits {
+  claim every group in groups {
     every note in notes {
-      if promises.is_undelivered(state, key.0, key.1, note) {
+      if promises.is_undelivered(state, trip, group, note) {
         state.notes.row(note)?.label.useful_until is some(day)
           and (date <= day or (result is some(first) and first <= (day, note)))
       }
@@ -160,7 +164,7 @@ fn first_late(state: State, visits: [(Text, Text)], notes: [Text], date: Date) -
 
   expiries: List<Expiry> = notes.map(note => (last_useful_day(state, note), note))
   expired = expiries.filter(expiry => expiry.0 < date).sorted()
-  expired[try visits.filter_map(key => find_pending(state, key, expired)).min()]
+  expired[try groups.filter_map(group => find_pending(state, trip, group, expired)).min()]
 }
 
 fn last_useful_day(state: State, note: Str) -> Date {
@@ -168,19 +172,18 @@ fn last_useful_day(state: State, note: Str) -> Date {
 }
 
 // The position of the first of these notes that the visit has yet to deliver.
-fn find_pending(state: State, key: (Text, Text), notes: [Expiry]) -> Int? {
+fn find_pending(state: State, trip: Text, group: Text, notes: [Expiry]) -> Int? {
   claim if result is some(at) {
-    0 <= at < notes.size and promises.is_undelivered(state, key.0, key.1, notes[at].1)
+    0 <= at < notes.size and promises.is_undelivered(state, trip, group, notes[at].1)
   }
 
   claim every at, expiry in notes {
-    if promises.is_undelivered(state, key.0, key.1, expiry.1) {
+    if promises.is_undelivered(state, trip, group, expiry.1) {
       result is some(first) and first <= at
     }
   }
 
-  (trip, group) = key
-  try state.visits.read(key, visit => notes.find_where(((_, note)) => {
-    visit.notes.has(note) and not state.receipts.has((group, note, trip))
+  try state.visits.read((trip, group), visit => notes.find_where(((_, note)) => {
+    visit.notes.has(note) and not state.has_delivered(trip, group, note)
   }))
 }

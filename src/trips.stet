@@ -10,7 +10,7 @@ import ./notes { NoteView }
 import ./paging { Page, PageSize }
 import ./planning
 import ./promises
-import ./state { database, Route, State, Stop, Trip, Visit }
+import ./state { database, Route, State, Stop, Trip, Visit, VisitKey }
 
 pub fn add_routes(edit router: http.Router<Text>) {
   router.with(http.Options { cpu: 5s }, group => {
@@ -145,13 +145,13 @@ data VisitView {
 // A request that was waiting when the trip was planned, and the visit's notes on its topic.
 data AnswerView { id: Text, topic: Text, notes: List<Text> }
 
-fn visit_view(state: State, key: (Text, Text), visit: Visit, is_open: Bool) -> VisitView {
+fn visit_view(state: State, key: VisitKey, visit: Visit, is_open: Bool) -> VisitView {
   (trip, group) = key
   group_name = state.groups.get(group)?.profile.name else panic("a group is never removed")
   village_name = state.villages.get(visit.village)?.name else panic("a village is never removed")
   var shown = VisitView { group, group_name, village_name, date: visit.date }
   for note in visit.notes {
-    if state.receipts.has((group, note, trip)) {
+    if state.has_delivered(trip, group, note) {
       shown.delivered.push(note)
     } else if is_open {
       shown.pending.push(note)

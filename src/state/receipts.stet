@@ -1,7 +1,10 @@
 // The receipts, which say what was delivered.
 part of state
 
-pub type ReceiptKey = (Text, Text, Text)  // group, note and trip
+// A group, a note and a trip. The trip is last so that `has_receipt_for` can leave it out.
+// Functions take the three by name, in their usual order of trip, group and note.
+pub type ReceiptKey = (Text, Text, Text)
+
 pub data Receipt { delivered_on: Date, recorded_at: Moment }
 pub data ReceiptIndexes { group_and_date: store.Index<(Text, Date)>, note: store.Index<Text> }
 
@@ -13,6 +16,15 @@ pub ReceiptIndexes is store.Indexes<ReceiptKey, Receipt> {
   }
 }
 
+pub fn State.add_receipt(edit self, trip: Text, group: Text, note: Text, take receipt: Receipt) {
+  @receipts.insert((group, note, trip), receipt)
+}
+
+pub fn State.has_delivered(self, trip: Text, group: Text, note: Text) -> Bool {
+  @receipts.has((group, note, trip))
+}
+
+// Whether any trip has delivered the note to the group.
 pub fn State.has_receipt_for(self, group: Str, note: Str) -> Bool {
   claim result == promises.has_received(self, group, note)
 
@@ -27,11 +39,13 @@ pub fn State.last_served(self, group: Str) -> Date? {
 
   latest = @receipts.all_by(it => it.group_and_date).under(group).reversed().limit(1).values()
   prove every key: ReceiptKey {
-    if key.0 == group and @receipts.row(key) is not none { latest.size == 1 }
+    (served, _, _) = key
+    if served == group and @receipts.row(key) is not none { latest.size == 1 }
   }
 
   prove every key: ReceiptKey {
-    if key.0 == group and @receipts.row(key) is some(receipt) and latest.size == 1 {
+    (served, _, _) = key
+    if served == group and @receipts.row(key) is some(receipt) and latest.size == 1 {
       receipt.delivered_on.day_number() <= latest[0].delivered_on.day_number()
     }
   }

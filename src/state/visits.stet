@@ -1,6 +1,9 @@
 // What each trip is to bring each group.
 part of state
 
+// A trip and a group. It isn't a record, since only a tuple can be searched by its first parts.
+pub type VisitKey = (Text, Text)
+
 // A visit's notes on the topic of one request, possibly none.
 pub data Answer { request: Text, was_waiting: Bool, notes: Set<Text> }
 
