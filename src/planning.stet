@@ -39,8 +39,16 @@ pub fn plan_trip(edit state: State, edit tx: Tx, route: Route, free_bytes: Size)
   claim if succeeds { promises.gives_first_turns(old state, state) }
   claim if succeeds { promises.serves_requests(old state, state) }
   claim if succeeds { promises.visits_list_requests(old state, state) }
-  claim if succeeds and promises.is_valid(old state) { promises.is_valid(state) } by {
-    promises.stays_valid(old state, state)
+  claim if succeeds and promises.assigned_are_loaded(old state) {
+    promises.assigned_are_loaded(state)
+  }
+
+  claim if succeeds
+      and promises.assigned_are_loaded(old state)
+      and promises.none_comes_twice(old state) {
+    promises.none_comes_twice(state)
+  } by {
+    promises.new_trip_repeats_nothing(old state, state)
   }
 
   claim if promises.visits_follow_stops(old state) { promises.visits_follow_stops(state) }
@@ -278,7 +286,7 @@ spec fn describes_note(state: State, found: Candidate) -> Bool {
     and note.audio is not none
     and found.bytes == note.bytes
     and found.language == note.label.language
-    and promises.has_key(note.label.topic, found.topic)
+    and promises.has_topic_key(note.label.topic, found.topic)
     and found.useful_until == note.label.useful_until
     and found.recorded_by == note.label.recorded_by
 }
@@ -307,7 +315,7 @@ spec fn describes_wait(state: State, recipient: Recipient) -> Bool {
 spec fn describes_request(state: State, group: Text, found: OpenRequest) -> Bool {
   promises.is_open_request(state, group, found.id)
     and state.requests.row(found.id) is some(asked)
-    and promises.has_key(asked.topic, found.topic)
+    and promises.has_topic_key(asked.topic, found.topic)
     and found.is_waiting == promises.is_waiting(state, group, found.id)
 }
 

@@ -209,15 +209,21 @@ pub spec fn closing_frees_notes(before: State, after: State) -> Bool {
   }
 }
 
-// Whether the trip has this note for the group, as an answer to that request.
-pub spec fn is_answer(state: State, trip: Text, group: Text, note: Text, request: Text) -> Bool {
+// Whether the trip has this note for that request of the group's, delivered or not.
+pub spec fn is_assigned_for(
+  state: State,
+  trip: Text,
+  group: Text,
+  note: Text,
+  request: Text,
+) -> Bool {
   state.visits.row((trip, group)) is some(visit)
     and any answer in visit.answers { answer.request == request and answer.notes.has(note) }
 }
 
 pub spec fn carries_answer(state: State, trip: Text, group: Text, request: Text) -> Bool {
   any note: Text {
-    is_answer(state, trip, group, note, request)
+    is_assigned_for(state, trip, group, note, request)
       and state.notes.row(note) is some(row)
       and row.audio is not none
   }
@@ -241,21 +247,21 @@ pub spec fn answers_by_receipts(before: State, after: State) -> Bool {
         == any trip: Text, group: Text, note: Text {
           receipt_of(before, trip, group, note) is none
             and receipt_of(after, trip, group, note) is not none
-            and is_answer(before, trip, group, note, request)
+            and is_assigned_for(before, trip, group, note, request)
         }
     }
   }
 }
 
 // This says `returns`, since a rule in `State.rules` can't assume that a library's call does.
-pub spec fn has_key(topic: Text, key: Text) -> Bool {
+pub spec fn has_topic_key(topic: Text, key: Text) -> Bool {
   topics.key(topic) returns _ and topics.key(topic) == key
 }
 
 pub spec fn is_about(state: State, note: Text, topic: Text) -> Bool {
   state.notes.row(note) is some(row)
     and topics.key(topic) returns _
-    and has_key(row.label.topic, topics.key(topic))
+    and has_topic_key(row.label.topic, topics.key(topic))
 }
 
 pub spec fn is_on_topic(state: State, note: Text, request: Text) -> Bool {
@@ -405,29 +411,33 @@ pub spec fn nothing_is_late(state: State) -> Bool {
     }
 }
 
-// An officer is never asked to hand over a note that isn't on their phone, and two officers are
-// never on their way to one group with the same note.
-pub spec fn is_valid(state: State) -> Bool {
-  (every trip: Text, group: Text, note: Text {
+// An officer is never asked to hand over a note that isn't on their phone.
+pub spec fn assigned_are_loaded(state: State) -> Bool {
+  every trip: Text, group: Text, note: Text {
     if is_assigned(state, trip, group, note) {
       state.trips.row(trip) is some(row) and row.load.notes.has(note)
     }
-  })
-    and every trip: Text, other: Text, group: Text, note: Text {
-      if is_bringing(state, trip, group, note) and is_bringing(state, other, group, note) {
-        trip == other
-      }
-    }
+  }
 }
 
-pub proof fn a_new_store_is_valid() {
-  claim is_valid(State {})
+// Two officers are never on their way to one group with the same note.
+pub spec fn none_comes_twice(state: State) -> Bool {
+  every trip: Text, other: Text, group: Text, note: Text {
+    if is_bringing(state, trip, group, note) and is_bringing(state, other, group, note) {
+      trip == other
+    }
+  }
+}
+
+pub proof fn a_new_store_is_as_promised() {
+  claim assigned_are_loaded(State {}) and none_comes_twice(State {})
   claim visits_follow_stops(State {}) and nothing_is_late(State {})
 }
 
 // This is for a change that adds one trip, and leaves the others alone.
-pub proof fn stays_valid(before: State, after: State) {
-  require is_valid(before), assigns_only_eligible(before, after)
+pub proof fn new_trip_repeats_nothing(before: State, after: State) {
+  require assigned_are_loaded(before), none_comes_twice(before)
+  require assigns_only_eligible(before, after)
   require every trip: Text {
     if before.trips.row(trip) is not none {
       identical(after.trips.row(trip), before.trips.row(trip))
@@ -441,7 +451,7 @@ pub proof fn stays_valid(before: State, after: State) {
     }
   }
 
-  claim is_valid(after)
+  claim none_comes_twice(after)
 
   prove every trip: Text, group: Text, note: Text {
     if is_bringing(after, trip, group, note) {

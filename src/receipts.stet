@@ -108,7 +108,7 @@ fn record(edit state: State, trip: Text, group: Text, note: Text, due: Date, now
 fn answer_requests(edit state: State, trip: Text, group: Text, note: Text) {
   claim every id: Text {
     state.requests.row(id)
-      == if promises.is_answer(old state, trip, group, note, id) {
+      == if promises.is_assigned_for(old state, trip, group, note, id) {
         once_answered(old state, id)
       } else {
         (old state).requests.row(id)

@@ -66,10 +66,17 @@ pub State is saved_state.Stored {
     // These span several tables, and each change keeps them if the saved data did. The `proved
     // require` lines of the functions above reach the routes only while this one has some too.
     if not tx.skips_proof {
-      proved require if promises.is_valid(before) { promises.is_valid(after) }
-      proved require if promises.is_valid(before) { promises.closing_frees_notes(before, after) }
+      proved require if promises.assigned_are_loaded(before) { promises.assigned_are_loaded(after) }
+      proved require if promises.assigned_are_loaded(before) and promises.none_comes_twice(before) {
+        promises.none_comes_twice(after)
+      }
+
+      proved require if promises.none_comes_twice(before) {
+        promises.closing_frees_notes(before, after)
+      }
+
       proved require if promises.visits_follow_stops(before) { promises.visits_follow_stops(after) }
-      proved require if promises.is_valid(before) and promises.nothing_is_late(before) {
+      proved require if promises.assigned_are_loaded(before) and promises.nothing_is_late(before) {
         promises.nothing_is_late(after)
       }
     }

@@ -39,7 +39,7 @@ fn move(caller: Officer, request: Request, id: Str, position: Int, wanted: Move)
 }
 
 fn move_stop(edit state: State, tx: Tx, id: Text, position: Int, date: Date) {
-  claim if promises.is_valid(old state) {
+  claim if promises.assigned_are_loaded(old state) {
     succeeds
       == ((old state).trips.row(id) is some(was)
         and access.acts_for(tx, was.officer)
@@ -55,14 +55,14 @@ fn move_stop(edit state: State, tx: Tx, id: Text, position: Int, date: Date) {
       }
   }
 
-  claim if promises.is_valid(old state) and fails TooLate(late) {
+  claim if promises.assigned_are_loaded(old state) and fails TooLate(late) {
     (old state).trips.row(id) is some(was)
       and was.route.get(position) is some(stop)
       and promises.expires_first(old state, id, stop.village, late.note, late.latest_date)
   }
 
   claim if promises.visits_follow_stops(old state) { promises.visits_follow_stops(state) }
-  claim if promises.is_valid(old state) and promises.nothing_is_late(old state) {
+  claim if promises.assigned_are_loaded(old state) and promises.nothing_is_late(old state) {
     promises.nothing_is_late(state)
   }
 
@@ -93,7 +93,7 @@ fn move_stop(edit state: State, tx: Tx, id: Text, position: Int, date: Date) {
 
   groups = groups_visited(state, id, village)
   if first_late(state, id, groups, trip.load.notes.keys(), arrival) is some((latest_date, note)) {
-    prove if promises.is_valid(state) {
+    prove if promises.assigned_are_loaded(state) {
       promises.expires_first(state, id, village, note, latest_date)
     }
 
@@ -101,7 +101,7 @@ fn move_stop(edit state: State, tx: Tx, id: Text, position: Int, date: Date) {
   }
 
   prove every group: Text, note: Text {
-    if promises.is_valid(state)
+    if promises.assigned_are_loaded(state)
         and state.visits.row((id, group))?.village == village
         and promises.is_undelivered(state, id, group, note) {
       promises.is_in_time(state, note, arrival)

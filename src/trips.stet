@@ -96,7 +96,7 @@ fn close_trip(edit state: State, tx: Tx, id: Text) {
   claim if succeeds { not promises.is_open(state, id) }
 
   // Whatever the trip was bringing without a receipt is eligible again, on any route that it suits.
-  claim if succeeds and promises.is_valid(old state) {
+  claim if succeeds and promises.none_comes_twice(old state) {
     every route: Route, group: Text, note: Text {
       if promises.is_bringing(old state, id, group, note)
           and not promises.has_received(old state, group, note)

@@ -24,7 +24,7 @@ pub fn State.due_date(self, trip: Str, group: Str, note: Str) -> Date? {
 // The group's requests for which the trip has this note.
 pub fn State.requests_served(self, trip: Str, group: Str, note: Str) -> List<Text> {
   claim every request: Text {
-    result.has(request) == promises.is_answer(self, trip, group, note, request)
+    result.has(request) == promises.is_assigned_for(self, trip, group, note, request)
   }
 
   @visits.read((trip, group), visit => {
