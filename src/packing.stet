@@ -176,7 +176,9 @@ fn first_turns(ranked: [Candidate], groups: [Recipient], space: Size, today: Dat
   }
 
   claim every group in groups {
-    if is_neglected(group.last_served, today) { result.has_had_turn(group, ranked) }
+    if is_neglected(group.last_served, today) {
+      result.had_turn_within(result.notes.size, group, ranked)
+    }
   }
 
   claim if are_in_order(groups) { result.respects_turns(ranked, groups, today) }
@@ -186,7 +188,7 @@ fn first_turns(ranked: [Candidate], groups: [Recipient], space: Size, today: Dat
   queue = queue_of_neglected(groups, today)
   for at, group in queue {
     invariant load.space == space and load.is_drawn_from(ranked)
-    invariant every served in queue[..at] { load.has_had_turn(served, ranked) }
+    invariant every served in queue[..at] { load.had_turn_within(load.notes.size, served, ranked) }
     invariant if are_in_order(groups) {
       every other in queue { load.respects_turn(other, ranked, groups) }
     }
@@ -200,7 +202,7 @@ fn first_turns(ranked: [Candidate], groups: [Recipient], space: Size, today: Dat
     } by {
       // Each group in the queue has had its turn, or isn't ahead of this one.
       prove if i < at {
-        earlier.has_had_turn(queue[i], ranked)
+        earlier.had_turn_within(earlier.notes.size, queue[i], ranked)
       } else {
         group.is_not_behind(queue[i])
       }
@@ -296,8 +298,6 @@ fn with_answers(turns: Load, ranked: [Candidate], groups: [Recipient]) -> Load {
 
 // Adds each note that fits, in order.
 fn Load.fill(edit self, ranked: [Candidate]) {
-  claim @space == old @space
-  claim every id, _ in old @notes { @notes.has(id) }
   claim if (old self).is_drawn_from(ranked) { @is_drawn_from(ranked) }
   claim every note in ranked { @notes.has(note.id) or @used + note.bytes > @space }
   claim @extends(old self)
@@ -357,6 +357,7 @@ pub fn pack(notes: [Candidate], groups: [Recipient], space: Size, today: Date) -
   var load = with_answers(turns, ranked, groups)
   spec answered = load
   load.fill(ranked)
+  proof keeps_its_notes(turns, load)
   proof first_left_is_best(load, answered.notes.size, ranked, notes, groups)
   prove load.puts_requests_first(notes, groups, today) by {
     requests_come_second(turns, answered, load, ranked, groups, today)
@@ -428,12 +429,6 @@ spec fn Load.is_drawn_from(self, notes: [Candidate]) -> Bool {
   }
 }
 
-spec fn Load.has_had_turn(self, group: Recipient, notes: [Candidate]) -> Bool {
-  (any note in notes { group.can_use(note) and @notes.has(note.id) }) or every note in notes {
-    if group.can_use(note) { @used + note.bytes > @space }
-  }
-}
-
 pub spec fn are_in_order(groups: [Recipient]) -> Bool {
   every later in 0..groups.size {
     every at in 0..later { groups[at].id <= groups[later].id }
@@ -447,7 +442,7 @@ pub spec fn Recipient.is_not_behind(self, other: Recipient) -> Bool {
   ours < theirs or (ours == theirs and @id <= other.id)
 }
 
-// `has_had_turn`, of the load as it was with just its first `count` notes.
+// Whether the load's first `count` notes have one for the group, or leave no room for any.
 pub spec fn Load.had_turn_within(self, count: Int, group: Recipient, notes: [Candidate]) -> Bool {
   require 0 <= count <= @notes.size
 

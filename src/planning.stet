@@ -180,13 +180,8 @@ pub fn candidates(state: State, today: Date) -> List<Candidate> {
 
 // The day that the route first reaches the village, if it does.
 pub fn arrival_at(route: [Stop], village: Str) -> Date? {
-  claim if result is some(date) {
-    any stop in route { stop.village == village and stop.date == date }
-  }
-
-  claim every stop in route {
-    if stop.village == village { result is some(date) and date <= stop.date }
-  }
+  claim (result is none) == every stop in route { stop.village != village }
+  claim if result is some(date) { promises.is_arrival(route, village, date) }
 
   route.filter(stop => stop.village == village).min_by(stop => stop.date)?.date
 }
@@ -341,12 +336,7 @@ spec fn describes_group(
     and recipient.village == group.profile.village
     and describes_wait(state, recipient)
     and describes_requests(state, recipient.id, recipient.requests)
-    and (any stop in route {
-      stop.village == recipient.village and stop.date == recipient.arrival
-    })
-    and (every stop in route {
-      if stop.village == recipient.village { recipient.arrival <= stop.date }
-    })
+    and promises.is_arrival(route, recipient.village, recipient.arrival)
     and every note in notes {
       recipient.covered.has(note.id) == is_covered(state, recipient.id, note.id)
     }
@@ -355,10 +345,7 @@ spec fn describes_group(
 spec fn is_sound(state: State, group_id: Str, route: [Stop], visit: Visit) -> Bool {
   state.groups.row(group_id) is some(group)
     and visit.village == group.profile.village
-    and (any stop in route { stop.village == visit.village and stop.date == visit.date })
-    and (every stop in route {
-      if stop.village == visit.village { visit.date <= stop.date }
-    })
+    and promises.is_arrival(route, visit.village, visit.date)
     and every id in visit.notes {
       state.notes.row(id) is some(note)
         and group.profile.languages.has(note.label.language)

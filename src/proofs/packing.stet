@@ -1,6 +1,13 @@
 // Lemmas for the claims about the order of a load.
 part of packing
 
+proof fn keeps_its_notes(earlier: Load, later: Load) {
+  require later.extends(earlier)
+  claim every id, _ in earlier.notes { later.notes.has(id) }
+
+  prove every at in 0..earlier.notes.size { later.notes.keys()[at] == earlier.notes.keys()[at] }
+}
+
 // A load can grow by anything once the group has had its turn, and until then by notes for those at
 // the front of the queue.
 proof fn keeps_respecting(
@@ -11,7 +18,7 @@ proof fn keeps_respecting(
   groups: [Recipient],
 ) {
   require later.extends(earlier), earlier.respects_turn(group, notes, groups)
-  require earlier.has_had_turn(group, notes)
+  require earlier.had_turn_within(earlier.notes.size, group, notes)
     or every id in later.notes.keys()[earlier.notes.size..] {
       is_for_front(id, group, notes, groups)
     }
