@@ -5,7 +5,7 @@ import server/saved_state { Tx }
 import ./calendar
 import ./packing { Candidate, Load, OpenRequest, Recipient }
 import ./promises { has_received, is_assigned, is_covered, is_eligible, is_open }
-import ./state { Answer, Route, State, Stop, Trip, Visit }
+import ./state { Answer, Profile, Route, State, Stop, Trip, Visit }
 import ./topics
 
 part proofs/planning
@@ -222,10 +222,7 @@ fn recipients(state: State, route: [Stop], notes: [Candidate]) -> List<Recipient
         code: "too_many_groups",
       )
       found.push(Recipient {
-        id,
-        village,
-        languages: group.profile.languages,
-        arrival,
+        ..new_recipient(id, group.profile, arrival),
         covered: covered_notes(state, id, current),
         last_served: state.last_served(id),
         requests: open_requests(state, id),
@@ -234,6 +231,11 @@ fn recipients(state: State, route: [Stop], notes: [Candidate]) -> List<Recipient
   }
 
   found.sorted_by(group => group.id)
+}
+
+// The group as the packer would see it if it had no receipts, visits or requests.
+fn new_recipient(id: Str, profile: Profile, arrival: Date) -> Recipient {
+  Recipient { id, village: profile.village, languages: profile.languages, arrival }
 }
 
 fn open_requests(state: State, group: Str) -> List<OpenRequest> {
@@ -253,27 +255,75 @@ fn covered_notes(state: State, group: Str, current: Set<Text>) -> Set<Text> {
     result.has(note) == (current.has(note) and is_covered(state, group, note))
   }
 
-  var covered = Set<Text>()
+  // Reading each trip's visit once is much faster than having `has_or_awaits` read it for each
+  // note.
+  var covered = coming_notes(state, group, current)
   for note in current {
-    if state.has_receipt_for(group, note) { covered.add(note) }
-  }
-
-  open_trips = state.open_trips()
-  for at, trip in open_trips {
-    invariant every note: Text {
-      covered.has(note)
-        == (current.has(note)
-          and (has_received(state, group, note)
-            or any earlier in open_trips[..at] { is_assigned(state, earlier, group, note) }))
-    }
-
-    if state.visits.read((trip, group), visit => visit.notes.intersection(current))
-        is some(coming) {
-      covered.add_all(coming)
-    }
+    if has_or_awaits(state, group, note, trips: []) { covered.add(note) }
   }
 
   covered
+}
+
+// The current notes that an open trip is bringing this group.
+fn coming_notes(state: State, group: Str, current: Set<Text>) -> Set<Text> {
+  claim every note: Text {
+    result.has(note)
+      == (current.has(note) and any trip: Text { promises.is_bringing(state, trip, group, note) })
+  }
+
+  var coming = Set<Text>()
+  open_trips = state.open_trips()
+  for at, trip in open_trips {
+    invariant every note: Text {
+      coming.has(note)
+        == (current.has(note)
+          and any earlier in open_trips[..at] { is_assigned(state, earlier, group, note) })
+    }
+
+    if state.visits.read((trip, group), visit => visit.notes.intersection(current)) is some(notes) {
+      coming.add_all(notes)
+    }
+  }
+
+  coming
+}
+
+// Whether the group has received the note, or one of these trips has it for the group. Together
+// with `Recipient.can_use`, this decides what's eligible, both in a plan and in `lacks_note`.
+fn has_or_awaits(state: State, group: Str, note: Str, trips: [Text]) -> Bool {
+  state.has_receipt_for(group, note) or trips.any(trip => state.is_assigned(trip, group, note))
+}
+
+// Whether the group is active, and yet a visit today could bring it no note on the topic. A list
+// asks this of many requests, so it stops at the first note that would do.
+pub fn lacks_note(state: State, group: Text, topic: Text, today: Date, notes: [Candidate]) -> Bool {
+  claim if are_candidates(state, today, notes) {
+    result == promises.lacks_note(state, group, topic, today)
+  }
+
+  profile = state.groups.get(group)?.profile else panic("a group is never removed")
+  if not profile.is_active { return false }
+
+  (recipient, key) = (new_recipient(group, profile, today), topics.key(topic))
+  trips = state.open_trips().filter(trip => state.visits.has((trip, group)))
+  for at, note in notes {
+    invariant if are_candidates(state, today, notes) {
+      every earlier in notes[..at] {
+        earlier.topic != key or not promises.is_eligible_on(state, today, group, earlier.id)
+      }
+    }
+
+    if recipient.can_use_on(key, note) and not has_or_awaits(state, group, note.id, trips) {
+      prove if are_candidates(state, today, notes) {
+        promises.is_eligible_on(state, today, group, note.id)
+      }
+
+      return false
+    }
+  }
+
+  true
 }
 
 spec fn describes_note(state: State, found: Candidate) -> Bool {

@@ -12,7 +12,6 @@ import ./paging { Page, PageSize }
 import ./planning
 import ./promises
 import ./state { database, AdviceRequest, Name, State, Status }
-import ./topics
 
 const max_open_requests = 3  // for each group
 
@@ -48,44 +47,9 @@ fn view(
     entered_by: asked.entered_by,
     entered_at: asked.entered_at,
     status,
-    needs_recording: status is :waiting and lacks_note(state, asked, today, notes),
+    needs_recording: status is :waiting
+      and planning.lacks_note(state, asked.group, asked.topic, today, notes),
   }
-}
-
-// Whether the group is active, and yet a visit today could bring it no note on the topic. A list
-// asks this of many requests, so it stops at the first note that would do.
-fn lacks_note(state: State, asked: AdviceRequest, today: Date, notes: [Candidate]) -> Bool {
-  claim if planning.are_candidates(state, today, notes) {
-    result == promises.lacks_note(state, asked.group, asked.topic, today)
-  }
-
-  (group, topic) = (asked.group, topics.key(asked.topic))
-  profile = state.groups.get(group)?.profile else panic("a group is never removed")
-  if not profile.is_active { return false }
-
-  trips = state.open_trips().filter(trip => state.visits.has((trip, group)))
-  for at, note in notes {
-    invariant if planning.are_candidates(state, today, notes) {
-      every earlier in notes[..at] {
-        earlier.topic != topic or not promises.is_eligible_on(state, today, group, earlier.id)
-      }
-    }
-
-    if note.topic == topic
-        and today <= note.useful_until
-        and profile.languages.has(note.language)
-        and note.recorded_by != group
-        and not state.has_receipt_for(group, note.id)
-        and trips.all(trip => state.due_date(trip, group, note.id) is none) {
-      prove if planning.are_candidates(state, today, notes) {
-        promises.is_eligible_on(state, today, group, note.id)
-      }
-
-      return false
-    }
-  }
-
-  true
 }
 
 fn find_view(state: State, id: Str, now: Moment) -> RequestView {

@@ -60,7 +60,7 @@ fn receipt_rules(before: State, after: State, edit tx: Tx) {
   proved require kept_receipts_are_fixed
 
   receipts_are_due = after.receipts.all_changes(before.receipts, ((group, note, trip), _, _) => {
-    before.due_date(trip, group, note) is not none
+    before.is_assigned(trip, group, note)
   })
 
   kept_receipts_are_due =

@@ -11,8 +11,14 @@ pub data Answer { request: Text, was_waiting: Bool, notes: Set<Text> }
 // had open when the trip was planned, oldest first, and so it counts toward no later one.
 pub data Visit { village: Text, date: Date, notes: Set<Text>, answers: List<Answer> = [] }
 
-// The day on which the trip was to hand this note to this group, or none if it wasn't to. Like
-// `officer_of`, it doesn't copy the row.
+// These queries use `read`, since `get` would copy all of the visit's notes.
+pub fn State.is_assigned(self, trip: Str, group: Str, note: Str) -> Bool {
+  claim result == promises.is_assigned(self, trip, group, note)
+
+  @visits.read((trip, group), visit => visit.notes.has(note)) == true
+}
+
+// The day on which the trip was to hand this note to this group, or none if it wasn't to.
 pub fn State.due_date(self, trip: Str, group: Str, note: Str) -> Date? {
   claim (result is not none) == promises.is_assigned(self, trip, group, note)
 
