@@ -2,7 +2,10 @@
 import time { Date }
 import server/store
 
-part proofs/packing
+part proofs/packing/loads
+part proofs/packing/turns
+part proofs/packing/requests
+part proofs/packing/ranking
 
 pub const max_note_bytes = 50_000_000
 const neglected_after_days = 30
@@ -374,216 +377,4 @@ pub fn pack(notes: [Candidate], groups: [Recipient], space: Size, today: Date) -
   }
 
   load
-}
-
-spec fn is_wanted(note: Candidate, groups: [Recipient]) -> Bool {
-  any group in groups { group.can_use(note) }
-}
-
-spec fn reach(note: Candidate, groups: [Recipient]) -> Int {
-  groups.count(group => group.can_use(note))
-}
-
-// Whether more groups can use the note, per byte, than can use the other.
-spec fn is_better(note: Candidate, other: Candidate, groups: [Recipient]) -> Bool {
-  reach(note, groups) * other.bytes > reach(other, groups) * note.bytes
-}
-
-spec fn is_best_first(ranked: [Candidate], groups: [Recipient]) -> Bool {
-  every later in 0..ranked.size {
-    every at in 0..later { not is_better(ranked[later], ranked[at], groups) }
-  }
-}
-
-// Whether the load's first `count` notes lack this one, and leave room for it.
-spec fn Load.could_take(self, count: Int, note: Candidate) -> Bool {
-  require 0 <= count <= @notes.size
-
-  not @notes.keys()[..count].has(note.id) and @notes.values()[..count].sum() + note.bytes <= @space
-}
-
-spec fn Load.took_first_left(self, at: Int, ranked: [Candidate]) -> Bool {
-  require 0 <= at < @notes.size
-
-  any i in 0..ranked.size {
-    ranked[i].id == @notes.keys()[at]
-      and every earlier in 0..i { not @could_take(at, ranked[earlier]) }
-  }
-}
-
-spec fn Load.is_greedy_from(self, start: Int, notes: [Candidate], groups: [Recipient]) -> Bool {
-  require 0 <= start
-
-  every at in start..@notes.size {
-    any chosen in notes {
-      chosen.id == @notes.keys()[at] and every note in notes {
-        if is_better(note, chosen, groups) { not @could_take(at, note) }
-      }
-    }
-  }
-}
-
-spec fn Load.is_drawn_from(self, notes: [Candidate]) -> Bool {
-  every id, bytes in @notes {
-    any note in notes { note.id == id and note.bytes == bytes }
-  }
-}
-
-pub spec fn are_in_order(groups: [Recipient]) -> Bool {
-  every later in 0..groups.size {
-    every at in 0..later { groups[at].id <= groups[later].id }
-  }
-}
-
-// The longest wait goes first, and then the group that was listed first, which has the lower id.
-pub spec fn Recipient.is_not_behind(self, other: Recipient) -> Bool {
-  ours = @last_served?.day_number() else Int.min_value()
-  theirs = other.last_served?.day_number() else Int.min_value()
-  ours < theirs or (ours == theirs and @id <= other.id)
-}
-
-// Whether the load's first `count` notes have one for the group, or leave no room for any.
-pub spec fn Load.had_turn_within(self, count: Int, group: Recipient, notes: [Candidate]) -> Bool {
-  require 0 <= count <= @notes.size
-
-  (any note in notes { group.can_use(note) and @notes.keys()[..count].has(note.id) })
-    or every note in notes {
-      if group.can_use(note) { @notes.values()[..count].sum() + note.bytes > @space }
-    }
-}
-
-// Until this group had its turn, each note that was loaded was for it, or for one that's ahead of
-// it.
-pub spec fn Load.respects_turn(
-  self,
-  group: Recipient,
-  notes: [Candidate],
-  groups: [Recipient],
-) -> Bool {
-  every at in 0..@notes.size {
-    @had_turn_within(at, group, notes) or is_for_front(@notes.keys()[at], group, notes, groups)
-  }
-}
-
-pub spec fn Load.respects_turns(
-  self,
-  notes: [Candidate],
-  groups: [Recipient],
-  today: Date,
-) -> Bool {
-  every group in groups {
-    if is_neglected(group.last_served, today) { @respects_turn(group, notes, groups) }
-  }
-}
-
-spec fn is_for_front(id: Text, group: Recipient, notes: [Candidate], groups: [Recipient]) -> Bool {
-  any note in notes {
-    note.id == id and any other in groups { other.is_not_behind(group) and other.can_use(note) }
-  }
-}
-
-// Whether a neglected group has yet to have its turn, after the load's first `count` notes.
-pub spec fn Load.owes_turn(
-  self,
-  count: Int,
-  notes: [Candidate],
-  groups: [Recipient],
-  today: Date,
-) -> Bool {
-  require 0 <= count <= @notes.size
-
-  any group in groups {
-    is_neglected(group.last_served, today) and not @had_turn_within(count, group, notes)
-  }
-}
-
-// Whether the first `count` notes have none on the topic for this group, and leave room for one.
-pub spec fn Load.owes_answer(
-  self,
-  count: Int,
-  group: Recipient,
-  topic: Text,
-  notes: [Candidate],
-) -> Bool {
-  require 0 <= count <= @notes.size
-
-  (every note in notes {
-    if group.can_use_on(topic, note) { not @notes.keys()[..count].has(note.id) }
-  })
-    and any note in notes {
-      group.can_use_on(topic, note) and @notes.values()[..count].sum() + note.bytes <= @space
-    }
-}
-
-pub spec fn Load.owes_no_answer(self, count: Int, notes: [Candidate], groups: [Recipient]) -> Bool {
-  require 0 <= count <= @notes.size
-
-  every group in groups {
-    every asked in group.requests {
-      if asked.is_waiting { not @owes_answer(count, group, asked.topic, notes) }
-    }
-  }
-}
-
-pub spec fn Load.answers_at(
-  self,
-  at: Int,
-  group: Recipient,
-  topic: Text,
-  notes: [Candidate],
-) -> Bool {
-  require 0 <= at < @notes.size
-
-  @owes_answer(at, group, topic, notes) and any note in notes {
-    note.id == @notes.keys()[at] and group.can_use_on(topic, note)
-  }
-}
-
-pub spec fn Load.is_requested(self, at: Int, notes: [Candidate], groups: [Recipient]) -> Bool {
-  require 0 <= at < @notes.size
-
-  any group in groups {
-    any asked in group.requests {
-      asked.is_waiting and @answers_at(at, group, asked.topic, notes)
-    }
-  }
-}
-
-// After the first turns, each note is for a waiting request, until none could still get one.
-pub spec fn Load.puts_requests_first(
-  self,
-  notes: [Candidate],
-  groups: [Recipient],
-  today: Date,
-) -> Bool {
-  every at in 0..@notes.size {
-    @owes_turn(at, notes, groups, today)
-      or @is_requested(at, notes, groups)
-      or @owes_no_answer(at, notes, groups)
-  }
-}
-
-spec fn is_waiting_in(queued: QueuedRequest, groups: [Recipient]) -> Bool {
-  queued.group < groups.size
-    and groups[queued.group].requests.has(queued.asked)
-    and queued.asked.is_waiting
-}
-
-spec fn has_requests_of(
-  queue: [QueuedRequest],
-  at: Int,
-  group: Recipient,
-  notes: [Candidate],
-) -> Bool {
-  every asked in group.requests {
-    if asked.is_waiting and any note in notes { group.can_use_on(asked.topic, note) } {
-      any queued in queue { queued.group == at and queued.asked == asked }
-    }
-  }
-}
-
-spec fn Load.extends(self, earlier: Load) -> Bool {
-  @space == earlier.space
-    and earlier.notes.keys().is_prefix_of(@notes.keys())
-    and earlier.notes.values().is_prefix_of(@notes.values())
 }
