@@ -8,7 +8,10 @@ import ./promises { has_received, is_assigned, is_covered, is_eligible, is_open 
 import ./state { Answer, Profile, Route, State, Stop, Trip, Visit }
 import ./topics
 
-part proofs/planning
+part proofs/planning/eligibility
+part proofs/planning/turns
+part proofs/planning/requests
+part proofs/planning/visits
 
 // Each of these is compared with every current note while other writers wait.
 const max_groups_on_route = 100
@@ -324,112 +327,4 @@ pub fn lacks_note(state: State, group: Text, topic: Text, today: Date, notes: [C
   }
 
   true
-}
-
-spec fn describes_note(state: State, found: Candidate) -> Bool {
-  state.notes.row(found.id) is some(note)
-    and note.audio is not none
-    and found.bytes == note.bytes
-    and found.language == note.label.language
-    and promises.has_topic_key(note.label.topic, found.topic)
-    and found.useful_until == note.label.useful_until
-    and found.recorded_by == note.label.recorded_by
-}
-
-spec fn has_current_notes(state: State, today: Date, found: [Candidate]) -> Bool {
-  every id: Text {
-    if state.notes.row(id) is some(note)
-        and note.audio is not none
-        and today <= note.label.useful_until {
-      any candidate in found { candidate.id == id }
-    }
-  }
-}
-
-pub spec fn are_candidates(state: State, today: Date, notes: [Candidate]) -> Bool {
-  has_current_notes(state, today, notes) and every note in notes { describes_note(state, note) }
-}
-
-spec fn describes_wait(state: State, recipient: Recipient) -> Bool {
-  every day: Int {
-    promises.was_served_since(state, recipient.id, day)
-      == (recipient.last_served is some(date) and date.day_number() >= day)
-  }
-}
-
-spec fn describes_request(state: State, group: Text, found: OpenRequest) -> Bool {
-  promises.is_open_request(state, group, found.id)
-    and state.requests.row(found.id) is some(asked)
-    and promises.has_topic_key(asked.topic, found.topic)
-    and found.is_waiting == promises.is_waiting(state, group, found.id)
-}
-
-spec fn describes_requests(state: State, group: Text, found: [OpenRequest]) -> Bool {
-  opaque
-
-  (every asked in found { describes_request(state, group, asked) }) and every id: Text {
-    if promises.is_open_request(state, group, id) {
-      any asked in found { asked.id == id }
-    }
-  }
-}
-
-spec fn describes_group(
-  state: State,
-  route: [Stop],
-  notes: [Candidate],
-  recipient: Recipient,
-) -> Bool {
-  state.groups.row(recipient.id) is some(group)
-    and group.profile.is_active
-    and recipient.languages == group.profile.languages
-    and recipient.village == group.profile.village
-    and describes_wait(state, recipient)
-    and describes_requests(state, recipient.id, recipient.requests)
-    and promises.is_arrival(route, recipient.village, recipient.arrival)
-    and every note in notes {
-      recipient.covered.has(note.id) == is_covered(state, recipient.id, note.id)
-    }
-}
-
-spec fn is_sound(state: State, group_id: Str, route: [Stop], visit: Visit) -> Bool {
-  state.groups.row(group_id) is some(group)
-    and visit.village == group.profile.village
-    and promises.is_arrival(route, visit.village, visit.date)
-    and every id in visit.notes {
-      state.notes.row(id) is some(note)
-        and group.profile.languages.has(note.label.language)
-        and visit.date <= note.label.useful_until
-    }
-}
-
-spec fn adds_sound_visits(before: State, after: State, trip: Text, route: [Stop]) -> Bool {
-  every other: Text, group: Text {
-    identical(after.visits.row((other, group)), before.visits.row((other, group)))
-      or (other == trip
-        and after.visits.row((other, group)) is some(visit)
-        and is_sound(before, group, route, visit))
-  }
-}
-
-spec fn has_groups_of(state: State, village: Text, found: [Recipient]) -> Bool {
-  every id: Text {
-    if state.groups.row(id) is some(group)
-        and group.profile.is_active
-        and group.profile.village == village {
-      any recipient in found { recipient.id == id }
-    }
-  }
-}
-
-spec fn hands_over(
-  load: Load,
-  notes: [Candidate],
-  groups: [Recipient],
-  group_id: Text,
-  note_id: Text,
-) -> Bool {
-  load.notes.has(note_id) and any group in groups {
-    group.id == group_id and any note in notes { note.id == note_id and group.can_use(note) }
-  }
 }
