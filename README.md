@@ -1,50 +1,204 @@
 # Voice Notes Carried by Hand
 
-An HTTP service that packs beekeepers' voice notes onto visiting field officers' phones, and tracks
-their delivery to villages with no connection.
+Beekeeping groups in Uganda record advice as voice notes, but many live in villages with no
+connection, and can only get files from a visiting field officer. This HTTP service chooses the
+notes that an officer carries on their phone, and tracks which groups have received them.
 
-An officer declares a route and their free space. Each neglected group on the route (one with no
-delivery for 30 days, or none ever) first gets one note, longest wait first. Next, each waiting
-request for advice gets a note on its topic, with the groups taking turns. The rest of the space
-goes to the notes that the most groups can use per byte. Receipts settle what was delivered, and
-anything without one can go out again once the trip closes. NOTES.md has the rules.
+An officer declares a route and the phone's free space, and the service fills that space in three
+stages:
+1. Each neglected group on the route gets one note, longest wait first. A group is neglected if it
+   has had no delivery for 30 days, or none ever.
+2. Each waiting request for advice gets a note on its topic, with the groups taking turns.
+3. The rest of the space goes to the notes that the most groups can use per byte.
 
-## Running it
+The notes on the phone are the trip's *load*. A *visit* is the trip's call on one group, with a date
+and the notes that are assigned to that group. Afterwards the officer hands in a *receipt* for each
+note that a group got. A note without one can go out again once the trip closes.
+
+SPEC.md is the owner's brief, NOTES.md has the finer rules, and AGENTS.md is a guide to the code.
+
+## Running one trip
+
+Build the server, and start it with a name and a password for its first coordinator.
 
     stet build
     COORDINATOR_NAME=grace COORDINATOR_PASSWORD='a long password' tmp/main
 
-It listens on 127.0.0.1:8080 and saves to data/. Set HOST, PORT or DATA to change those. This is one
-whole trip, with any recording as advice.amr:
+It listens on 127.0.0.1:8080 and saves to data/. Set `HOST`, `PORT` or `DATA` to change those.
+
+Then paste this into another terminal. It needs curl 7.82 or later, and a server with no data yet.
 
 ```sh
-url=127.0.0.1:8080
+url=127.0.0.1:${PORT:-8080}
+year=$(($(date +%Y) + 1))
 field() { sed -E "s/.*\"$1\":\"([^\"]*)\".*/\1/"; }
-api() { route=$1; shift; curl -s "$url$route" -H "Authorization: Bearer $token" "$@"; }
+api() {
+  route=$1; shift
+  curl -sS --fail-with-body -w '\n' "$url$route" -H "Authorization: Bearer $token" "$@"
+}
 
 # The coordinator lists a village, a group and an officer.
-token=$(curl -s $url/login --json '{"name":"grace","password":"a long password"}' | field token)
+token=$(curl -sS $url/login --json '{"name":"grace","password":"a long password"}' | field token)
 village=$(api /villages --json '{"name":"Kasana, Luwero"}' | field id)
-group=$(api /groups --json '{"name":"Twezimbe","village":"'$village'","languages":["lug"]}' | field id)
+group=$(api /groups --json \
+  '{"name":"Twezimbe","village":"'$village'","languages":["lug"]}' | field id)
 api /officers --json '{"name":"okello","password":"another long one"}'
 
-# The officer uploads a note, plans a trip and loads the phone.
-token=$(curl -s $url/login --json '{"name":"okello","password":"another long one"}' | field token)
-note=$(api '/notes?language=lug&topic=harvest&useful_from=2030-03-01&useful_until=2030-04-30' \
-  -H 'Content-Type: audio/amr' --data-binary @advice.amr | field id)
-trip=$(api /trips --json \
-  '{"free_bytes":200000000,"route":[{"village":"'$village'","date":"2030-03-05"}]}' | field id)
-api /trips/$trip/manifest
-api /notes/$note/audio -o copy.amr
+# The officer enters a request for the group, and uploads a note on its topic.
+# A few words stand in for the audio. To send a file, write --data-binary @advice.amr.
+token=$(curl -sS $url/login --json '{"name":"okello","password":"another long one"}' | field token)
+request=$(api /groups/$group/requests --json '{"topic":"harvest"}' | field id)
+note=$(api "/notes?language=lug&topic=harvest&useful_from=$year-03-01&useful_until=$year-04-30" \
+  -H 'Content-Type: audio/amr' --data-binary 'Take only capped combs.' | field id)
 
-# Back from the trip, which rain put off by a day.
-api /trips/$trip/stops/0 -X PATCH --json '{"date":"2030-03-06"}'
+# He plans a trip, reads its manifest, and downloads the note.
+trip=$(api /trips --json \
+  '{"free_bytes":200000000,"route":[{"village":"'$village'","date":"'$year'-03-05"}]}' | field id)
+api /trips/$trip/manifest
+api /notes/$note/audio
+api /requests/$request | field status
+
+# Rain puts the visit off by a day. He then hands in the receipt, and closes the trip.
+api /trips/$trip/stops/0 -X PATCH --json '{"date":"'$year'-03-06"}'
 api /trips/$trip/receipts --json '{"receipts":[{"group":"'$group'","note":"'$note'"}]}'
 api /trips/$trip/close -X POST
 api /groups/$group/receipts
+api /requests/$request | field status
 ```
 
-### Replacing a coordinator
+The request's status is `on_the_way` once the trip is planned, and `answered` at the end. The
+receipt is dated today, because a delivery is never dated in the future.
+
+## Routes
+
+Every officer may read everything. A coordinator is an officer too, and may withdraw anyone's note,
+settle or close anyone's trip, move its stops, and cancel anyone's request.
+
+| Write | Who may call it | What it does |
+|-|-|-|
+| `POST /login` | anyone | It takes `name` and `password`, and returns a bearer `token`. |
+| `POST /logout` | any officer | It ends the session. |
+| `PUT /me/password` | any officer | It changes the caller's `old_password` to `password`. |
+| `POST /officers` | a coordinator | It adds an officer with a `name` and a `password`. |
+| `PUT /officers/:id/password` | a coordinator | It resets the account's `password`. |
+| `PUT /officers/:id/access` | a coordinator | It sets whether the account `is_enabled`. |
+| `POST /villages` | a coordinator | It lists a village by its `name`. |
+| `POST /groups`, `PATCH /groups/:id` | a coordinator | They set a group's `name`, `village`, `languages` and `is_active`. New trips leave out a group that isn't active. |
+| `POST /notes` | any officer | It uploads a note. |
+| `DELETE /notes/:id` | its uploader | It withdraws the note, and deletes its audio. |
+| `POST /trips` | any officer | It plans a trip from `free_bytes` and a `route`, whose stops each have a `village` and a `date`. |
+| `PATCH /trips/:id/stops/:position` | its officer | It moves a stop to another `date`. |
+| `POST /trips/:id/receipts` | its officer | It saves `receipts`, which each have a `group` and a `note`. |
+| `POST /trips/:id/close` | its officer | It closes the trip, and frees the notes that have no receipt. |
+| `POST /groups/:id/requests` | any officer | It enters the group's request for advice on a `topic`. |
+| `DELETE /requests/:id` | whoever entered it | It cancels the request. |
+
+| Read with `GET` | What it shows |
+|-|-|
+| `/officers`, `/villages`, `/groups`, `/groups/:id` | These show who and what is listed. A group has `last_served` and `is_neglected`. |
+| `/notes?language=&topic=`, `/notes/:id`, `/notes/:id/audio` | These show the notes, and send their audio. |
+| `/trips`, `/trips?only_open=true`, `/trips/:id` | These show each trip's route, and the space that it uses. |
+| `/trips/:id/manifest` | This shows what to copy to the phone, and who gets what. |
+| `/requests?group=&status=&needs_recording=`, `/requests/:id` | These show the requests, oldest first. |
+| `/groups/:id/receipts`, `/notes/:id/receipts` | These show what was delivered. |
+| `/healthz` | This shows that the server is up, and needs no token. It doesn't check that data can be saved. |
+
+Languages are three-letter ISO 639-3 codes, such as `lug`, `ach` and `teo`, and dates are days in
+Uganda. A list returns `items` and `next`. Pass `next` as `from` for the following page, and `limit`
+for up to 200 items.
+
+An unknown name in a JSON body gets 400 `unknown_name`. An unknown name in a query is ignored, so a
+misspelled `recorded_by` goes unnoticed.
+
+## Uploads and downloads
+
+An upload's body is the audio. Its query has `language`, `topic`, `useful_from` and `useful_until`.
+It may also have `recorded_by`, the id of a group that then isn't sent its own note. A recording
+that's already here gets 409 `duplicate`, with that note's `id`.
+
+A download that was cut resumes only with `If-Range`. Send the first reply's `ETag` in that header,
+along with your `Range`, or you get the whole recording again.
+
+A download is named by its note's id and the extension below. Any other type has the bare id.
+
+| Media type | Extension |
+|-|-|
+| `audio/amr`, `audio/aac`, `audio/ogg`, `audio/opus` | `.amr`, `.aac`, `.ogg`, `.opus` respectively |
+| `audio/mpeg` | `.mp3` |
+| `audio/mp4`, `audio/x-m4a` | `.m4a` |
+| `audio/wav`, `audio/x-wav` | `.wav` |
+| `audio/3gpp`, `video/3gpp` | `.3gp` |
+| `video/mp4` | `.mp4` |
+
+## Trips, stops and receipts
+
+An officer has one open trip at a time. Its manifest has the `load` to copy, and each visit's
+`pending`, `delivered` and `missed` notes. A visit also lists the `requests` that were waiting when
+the trip was planned, each with the visit's `notes` on its `topic`.
+
+A stop's position counts from 0 in the `route`, and it can't move to before the day on which the
+trip was planned. The visits in its village take the date of the earliest stop there, and keep their
+notes. A move on a closed trip gets 409 `trip_closed`.
+
+A move that would put a visit after a pending note's last useful day gets 409 `note_too_late`. That
+reply's `note` is the first to expire of those pending in that village, or the older on a tie, and
+`latest_date` is its last useful day.
+
+Receipts can be sent again, or after the trip has closed. A delivery takes the date that its visit
+has when the receipt first comes, or that day's date if it's earlier.
+
+## Requests for advice
+
+A group may have three requests waiting or on the way. Repeating the topic of one gets 409
+`duplicate`, and a fourth gets 409 `too_many_requests`. Cancelling an answered request gets 409
+`answered`.
+
+A request's `status` is the first of these that applies. Only trips that were planned after it was
+entered count.
+- It's `cancelled` once someone has cancelled it.
+- It's `answered` if a trip has a receipt for its group and a note on its topic.
+- It's `on_the_way` if an open trip has assigned its group such a note, which isn't withdrawn.
+- Otherwise it's `waiting`. It then also has `needs_recording`, if its group is active and a visit
+  today could bring it no note on the topic.
+
+## Topics
+
+Topics are shown as they were typed. In the search, in requests and in new trips, two topics match
+if they differ only in these ways:
+- Their case differs, or an accented letter is typed as one character in one and two in the other.
+- One has zero-width spaces (U+200B).
+- They use different apostrophes, among `'`, `‘` (U+2018), `’` (U+2019) and `ʼ` (U+02BC).
+- A run of whitespace, which may include no-break spaces, has another length or kind.
+- One has spaces at the start, or spaces and full stops at the end.
+
+So `Wax  moth.` matches `wax moth`, but `waxmoth`, `wax moths` and `wax. moth` don't. A trip that
+was planned before this rule keeps the notes that it had for each request, and a group's requests
+from then all stay, even if they now match each other.
+
+## Retries
+
+On a poor connection, send each write with an `Idempotency-Key` header of its own. For 90 days, a
+retry with that key gets the first reply and isn't done again, even after a restart or a new
+sign-in. After that it counts as a new write. If the same officer sends a different write with that
+key, it gets 409 `key_reused`.
+
+There are three exceptions:
+- Replies to writes that have a password aren't kept. So their retries get 409 `already_done`, or
+  403 if the `old_password` is no longer right.
+- Signing in and out ignore the key.
+- A key that was saved by a build from before the 90-day limit still lasts a day.
+
+## Limits
+
+A recording may have 50 MB, and an officer may keep 20 GB of audio. The service holds up to 5,000
+notes that haven't expired. A group may have 50 languages, a route may have 200 stops and 100
+groups, and a batch may have 5,000 receipts.
+
+Past trips, receipts and requests stay in memory. So allow about 100 bytes each time a note is
+assigned to a group, twice that if the group asked for its topic, and 250 for each receipt. A retry
+key takes about 500 bytes and the size of its reply, for its 90 days.
+
+## Replacing a coordinator
 
 1. Restart the server with the successor's name in `COORDINATOR_NAME`. Use a name that has no
    account yet, with a password in `COORDINATOR_PASSWORD`, or that of another enabled coordinator.
@@ -54,81 +208,6 @@ api /groups/$group/receipts
 Only the coordinator named at the latest start can disable, enable or reset another coordinator.
 Anyone else gets 403, as does a coordinator who tries it on themselves. Naming an existing account
 never enables it, resets its password or makes an officer a coordinator.
-
-## Routes
-
-Every officer may read everything. A coordinator is an officer too, and may withdraw anyone's note,
-settle or close anyone's trip, move its stops, and cancel anyone's request.
-
-| Write | Who | What it takes, or does |
-|-|-|-|
-| `POST /login` | anyone | `name`, `password`. It returns a bearer `token` |
-| `POST /logout` | any officer | Ends the session |
-| `PUT /me/password` | any officer | `old_password`, `password` |
-| `POST /officers` | coordinator | `name`, `password` |
-| `PUT /officers/:id/password` | coordinator | `password`. Only the named coordinator may reset another coordinator's |
-| `PUT /officers/:id/access` | coordinator | `is_enabled`. Only the named coordinator may set another coordinator's |
-| `POST /villages` | coordinator | `name` |
-| `POST /groups`, `PATCH /groups/:id` | coordinator | `name`, `village`, `languages`, and `is_active`, which if false leaves the group out of new trips |
-| `POST /notes` | any officer | The body is the audio. The query has `language`, `topic`, `useful_from`, `useful_until`, and optionally `recorded_by`, a group that then isn't sent its own note. A recording that's already here gets 409, with its `id` |
-| `DELETE /notes/:id` | its uploader | Withdraws the note, and deletes its audio |
-| `POST /trips` | any officer | `free_bytes`, and a `route` of `village` and `date`. An officer has one open trip at a time |
-| `PATCH /trips/:id/stops/:position` | its officer | `date`, no earlier than the day the trip was planned. Positions count from 0 in the `route`. The visits in that village take its earliest stop's date, and keep their notes. A closed trip gets 409 `trip_closed`, and a move that would put a visit after a pending note's last useful day gets 409 `note_too_late`. That reply's `note` is the first to expire of those pending in that village, the older on a tie, and `latest_date` is its last useful day |
-| `POST /trips/:id/receipts` | its officer | `receipts` of `group` and `note`. They can be sent again, or after the trip has closed |
-| `POST /trips/:id/close` | its officer | Frees the notes that have no receipt |
-| `POST /groups/:id/requests` | any officer | `topic`. A group may have three requests waiting or on the way. Repeating one's topic gets 409 `duplicate`, and a fourth gets 409 `too_many_requests` |
-| `DELETE /requests/:id` | whoever entered it | Cancels the request. An answered one gets 409 `answered` |
-
-| Read with `GET` | What it shows |
-|-|-|
-| `/officers`, `/villages`, `/groups`, `/groups/:id` | Who and what is listed. A group has `last_served` and `is_neglected` |
-| `/notes?language=&topic=`, `/notes/:id`, `/notes/:id/audio` | The notes, and their audio |
-| `/trips`, `/trips?only_open=true`, `/trips/:id` | Each trip's route, and the space that it uses |
-| `/trips/:id/manifest` | The `load` to copy, and each group's `pending`, `delivered` and `missed` notes. A visit's `requests` were waiting when the trip was planned, and each has the visit's `notes` on its `topic` |
-| `/requests?group=&status=&needs_recording=`, `/requests/:id` | The requests, oldest first |
-| `/groups/:id/receipts`, `/notes/:id/receipts` | What was delivered |
-| `/healthz` | That the server is up. It needs no token |
-
-A request's `status` is the first of these that applies. Only trips that were planned after it was
-entered count.
-- `cancelled`.
-- `answered`: a trip has a receipt for its group and a note on its topic.
-- `on_the_way`: an open trip has assigned its group such a note, which isn't withdrawn.
-- `waiting`. It then also has `needs_recording`, if its group is active and a visit today could
-  bring it no note on the topic.
-
-Topics are shown as they were typed. In the search, in requests and in new trips, two match if they
-differ only in:
-- Case, or whether an accented letter is typed as one character or two.
-- Zero-width spaces (U+200B).
-- The apostrophe, among `'`, `‘` (U+2018), `’` (U+2019) and `ʼ` (U+02BC).
-- The length or kind of a run of whitespace, including no-break spaces.
-- Spaces at the start, or spaces and full stops at the end.
-
-So `Wax  moth.` matches `wax moth`, but `waxmoth`, `wax moths` and `wax. moth` don't. A trip that was
-planned before this rule keeps the notes that it had for each request, and a group's requests from
-then all stay, even if they now match each other.
-
-A download is named by its note's id and an extension: `.amr`, `.aac`, `.ogg` or `.opus` for the
-`audio/` type of that name, `.mp3` for `audio/mpeg`, `.m4a` for `audio/mp4` and `audio/x-m4a`, `.wav`
-for `audio/wav` and `audio/x-wav`, `.3gp` for `audio/3gpp` and `video/3gpp`, and `.mp4` for
-`video/mp4`. Any other type has the bare id.
-
-Languages are three-letter ISO 639-3 codes, such as `lug`, `ach` and `teo`, and dates are days in
-Uganda. A list returns `items` and `next`. Pass `next` as `from` for the following page, and `limit`
-for up to 200 items.
-
-On a poor connection, send each write with an `Idempotency-Key` header of its own. For 90 days, a
-retry with that key gets the first reply and isn't done again, even after a restart or a new
-sign-in. After that it counts as a new write. Replies to writes that have a password aren't kept, so
-their retries get 409 `already_done`, or 403 if the `old_password` is no longer right. Signing in
-and out ignore the key. A key that was saved by a build from before this limit still lasts a day.
-
-The limits are 50 MB a recording, 20 GB of audio an officer, 5,000 notes that haven't expired, 50
-languages a group, 200 stops and 100 groups a route, and 5,000 receipts a batch. Past trips,
-receipts and requests stay in memory, so allow about 100 bytes each time a note is assigned to a
-group, twice that if the group asked for its topic, and 250 for each receipt. A key takes about 500
-bytes and the size of its reply, for its 90 days.
 
 ## What's proved, and what's tested
 
