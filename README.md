@@ -211,12 +211,30 @@ never enables it, resets its password or makes an officer a coordinator.
 
 ## What's proved, and what's tested
 
-A note is *eligible* for a group if the group is active, understands the note and didn't record it,
-the note isn't withdrawn, the route reaches the group's village by the note's last useful day, and
-the group has no receipt for it and no open trip is bringing it. A *visit* is one trip's call on one
-group, with a date and the notes assigned to that group. src/promises.stet has the exact terms.
+A proof covers every input, and a test covers only those that it tries. `stet prove --thorough`
+checks the proofs, and `stet test --thorough --scripts` runs the tests.
 
-Proved of every change to the saved data:
+### The brief's promises
+
+| SPEC.md promises | What checks it |
+|-|-|
+| A load never exceeds the phone's space. | This is proved, by the claims on `Load` and `plan_trip`, and the rule that a note's size is that of its audio. |
+| A note for several villages is carried once. | This is proved, since a `Load` keeps its notes by id. That one recording is never two notes is checked on every change, and tested. |
+| Notes go only where they're understood and will arrive in time. | This is proved, by `assigns_only_eligible` when a trip is planned, and by `nothing_is_late` when its stops move. |
+| Without a receipt, a note is eligible again when the trip closes. | This is proved, by `closing_frees_notes` and the claims on `close_trip`. |
+| Neglected groups get a first turn. | This is proved, by `gives_first_turns`. That a turn is just one note, and the group's best, is only tested. |
+| The load goes by how many groups can use each note per byte. | This is proved of `pack`, for the space that turns and requests leave. That it's given each group just once, and how it breaks ties, are only tested. |
+| Receipts settle what was delivered. | That they're saved and never lost is proved, by the claims on `settle` and by `receipt_rules`. What the manifest shows of them is only tested. |
+
+The load is chosen greedily, so it isn't always the best that could fit.
+
+The sections below give the details, and src/promises.stet has the exact terms. A note is *eligible*
+for a group if the group is active, understands the note and didn't record it, the note isn't
+withdrawn, the route reaches the group's village by the note's last useful day, and the group has no
+receipt for it and no open trip is bringing it.
+
+### Proved of every change to the saved data
+
 - A trip's load has each note once, and their audio fits in the trip's free space. Each of them is
   assigned to some group.
 - A group is assigned only notes that are on that trip's phone, and that were eligible for it when
@@ -244,8 +262,10 @@ Proved of every change to the saved data:
 - A group has at most three requests waiting or on the way, and a new one's topic matches none of
   theirs. Only whoever entered one or a coordinator can cancel it.
 
-Proved of the functions that plan, settle and close a trip, move a stop, and cancel and describe a
-request:
+### Proved of the functions behind the routes
+
+These are the functions that plan, settle and close a trip, move a stop, and cancel and describe a
+request.
 - An officer with no open trip isn't refused a route of listed villages and dates that haven't
   passed, except with `too_many_groups`. That this takes over 100 groups is only tested.
 - A trip is saved with the route and the free space that the planner was given. Each visit is in the
@@ -253,7 +273,7 @@ request:
 - After the first turns, while a waiting request has nothing in the load and an eligible note for it
   fits, each note that's loaded is for such a request.
 - After the requests, the packer never loads a note while one with more groups per byte is still
-  left and fits. That it's given each group just once, and how it breaks ties, are only tested.
+  left and fits.
 - A trip's officer or a coordinator can always close it, and can always hand in receipts for its
   assigned notes. Every receipt in such a batch is saved, and no other.
 - A move succeeds just when the trip's officer or a coordinator makes it, the trip is open and has
@@ -269,10 +289,15 @@ request:
   would be eligible for it that day. That replies use it, with the current notes and just for a
   waiting request, is only tested.
 
+### Where the proofs stop
+
 The proofs stop at the saved data. They don't cover reading an HTTP call, signing in or writing a
 reply, or a call that panics or reaches a limit on time, memory or disk. They trust the store to
-keep what it's given. They take two topics to match if `topics.key` says so, and that function is
-only tested. The named rules in `State.rules` are also checked on every change.
+keep what it's given. The named rules in src/state/ are also checked on every change.
+
+The proofs take two topics to match if `topics.key` says so, and that function is only tested. The
+proof that a new request repeats no topic trusts `State.count_open_requests`, which is only tested
+too.
 
 These rules hold in a new store and are kept by every change, but data that's already there isn't
 checked for them:
@@ -281,24 +306,21 @@ checked for them:
 - A visit has the date of its village's earliest stop.
 - No pending note or receipt is dated after the note's last useful day.
 
-Only checked at run time, by the store's unique indexes, and tested:
-- An officer has one open trip, a recording is one note, and a village's name is its own.
+### Only tested
 
-Only tested:
-- That a neglected group's first turn is just one note, and its best. The loads of both the packer
-  and the whole server are compared with slow models.
-- The order among requests, that each gets its best note, and when a new request is refused.
-- That answered and cancelled requests don't slow a plan down, and nor do expired and withdrawn
-  notes. A plan does look at the withdrawn notes that an open trip has for an unanswered request.
-- Which error a refused move gets.
-- Which topics match, and that the search agrees with requests and trips about it.
-- That a keyed write isn't done again for 90 days, on each route but signing in and out.
-- Who can disable, enable or reset whom, and the names of downloads.
-- That the data in src/old_data, which an earlier build saved, opens and follows today's rules.
-- Officers who plan, ask, cancel, move stops, hand in receipts and close trips at the same time.
-- Signing in, the other permissions, what an upload needs, and what replies show, including the
-  manifest, the list of requests and a group's `is_neglected`.
-- Surviving crashes and disk faults, and the built server at its limits, apart from the 20 GB quota,
-  which isn't tried.
-
-The load is chosen greedily, so it isn't always the best that could fit.
+An officer has one open trip, a recording is one note, and a village's name is its own. The store's
+unique indexes check those three on every change, and tests try them. Tests alone check the rest:
+- The loads of both the packer and the whole server are those that slow models choose. That covers
+  the order among requests, and that each first turn and each request gets its best note.
+- Answered and cancelled requests don't slow a plan down, and nor do expired and withdrawn notes. A
+  plan does look at the withdrawn notes that an open trip has for an unanswered request.
+- Uploads and new requests are refused when they should be, and a refused move gets the right error.
+- Topics match as described above, and the search agrees with requests and trips about that.
+- A keyed write isn't done again for 90 days, on each route but signing in and out.
+- Signing in works, and so do the other permissions, such as who can disable, enable or reset whom.
+- Replies show what they should, including the manifest, the list of requests and a group's
+  `is_neglected`. Downloads are named, and resume, as described above.
+- The data in src/old_data, which an earlier build saved, opens and follows today's rules.
+- Officers can plan, ask, cancel, move stops, hand in receipts and close trips at the same time.
+- The server survives crashes and disk faults.
+- The built server runs the example above, and works at its limits. The 20 GB quota isn't tried.
