@@ -47,12 +47,14 @@ These are the ones that neither SPEC.md nor README.md gives. The owner decided t
   disable, enable or reset a coordinator.
 - A write that was refused doesn't use up its key, so its retry is judged afresh.
 
-### Villages
+### Villages and languages
 - Village names are unique, whatever their case, so add the district to tell two apart. An extra
   space inside a name or a full stop after it makes it another name. A village can't be renamed.
+- Any three lowercase letters pass as a language's code, so a note in `lgu` reaches no `lug` group.
 
 ### Notes
 - An upload is refused if it's empty, or if its last useful day has passed. The audio isn't decoded.
+- At 5,000 current notes, even a recording that's already here gets `too_many_notes`, with no `id`.
 - A note's media type is its upload's Content-Type, if that's audio or video and has at most 255
   bytes. Otherwise it's application/octet-stream.
 - An expired note's audio counts toward its uploader's 20 GB until the note is withdrawn.
@@ -76,7 +78,7 @@ These are the ones that neither SPEC.md nor README.md gives. The owner decided t
 - Later uploads, withdrawals and corrections to groups don't change a plan, though its manifest
   marks a note that was withdrawn.
 - A trip never closes by itself. It holds its notes until it's closed, even if its officer is
-  disabled or its stop is years away (owner).
+  disabled or its stop is years away (owner). It also holds them for a group that has since moved.
 - Any note that the manifest shows as pending can hold back a move. That includes a note that was
   withdrawn, or that another trip has since delivered, but not one that this trip has delivered to
   that group.
