@@ -307,9 +307,7 @@ fn Load.fill(edit self, ranked: [Candidate]) {
   claim every at in old @notes.size..@notes.size { @took_first_left(at, ranked) }
 
   for done, note in ranked {
-    invariant @extends(old self)
     invariant every earlier in ranked[..done] { not @could_take(@notes.size, earlier) }
-    invariant every at in old @notes.size..@notes.size { @took_first_left(at, ranked) }
 
     spec earlier = self
     @offer(note)

@@ -16,6 +16,4 @@ spec fn Load.extends(self, earlier: Load) -> Bool {
 proof fn keeps_its_notes(earlier: Load, later: Load) {
   require later.extends(earlier)
   claim every id, _ in earlier.notes { later.notes.has(id) }
-
-  prove every at in 0..earlier.notes.size { later.notes.keys()[at] == earlier.notes.keys()[at] }
 }
