@@ -258,11 +258,10 @@ fn covered_notes(state: State, group: Str, current: Set<Text>) -> Set<Text> {
     result.has(note) == (current.has(note) and is_covered(state, group, note))
   }
 
-  // Reading each trip's visit once is much faster than having `has_or_awaits` read it for each
-  // note.
+  // This reads each trip's visit just once, where `has_or_awaits` would read it for every note.
   var covered = coming_notes(state, group, current)
   for note in current {
-    if has_or_awaits(state, group, note, trips: []) { covered.add(note) }
+    if not covered.has(note) and has_or_awaits(state, group, note, trips: []) { covered.add(note) }
   }
 
   covered
